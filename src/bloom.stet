@@ -32,3 +32,42 @@ pub fn matches(filter: BitSet, pattern: [Size]) -> Bool {
 
   pattern.all(bit => filter.has(bit))
 }
+
+// A filter that patterns can be taken out of again. They share bits, so it counts each bit's uses,
+// and clears the bit only after the last one.
+pub type CountingFilter { pub readonly bits: BitSet, pub readonly counts: Map<Int, Int> }
+  claim every bit: Int { @bits.has(bit) == ((@counts.get(bit) else 0) > 0) }
+
+pub spec fn CountingFilter.uses(self, bit: Int) -> Int { @counts.get(bit) else 0 }
+
+pub fn CountingFilter.new() -> CountingFilter {
+  CountingFilter { bits: BitSet.new(), counts: Map() }
+}
+
+pub fn CountingFilter.add(edit self, pattern: [Size]) {
+  claim every bit: Int { @uses(bit) == (old self).uses(bit) + pattern.count(each => each == bit) }
+
+  for done, added in pattern {
+    invariant every bit: Int {
+      @uses(bit) == (old self).uses(bit) + pattern[..done].count(each => each == bit)
+    }
+    @count(added, 1)
+  }
+}
+
+pub fn CountingFilter.remove(edit self, pattern: [Size]) {
+  claim every bit: Int { @uses(bit) == (old self).uses(bit) - pattern.count(each => each == bit) }
+
+  for done, removed in pattern {
+    invariant every bit: Int {
+      @uses(bit) == (old self).uses(bit) - pattern[..done].count(each => each == bit)
+    }
+    @count(removed, -1)
+  }
+}
+
+fn CountingFilter.count(edit self, bit: Size, change: Int) {
+  uses = (@counts.get(bit) else 0) + change
+  @counts[bit] = uses
+  if uses > 0 { @bits.add(bit) } else { @bits.remove(bit) }
+}

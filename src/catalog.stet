@@ -1,0 +1,55 @@
+// The titles that one library really holds, with a Bloom filter of them.
+import ./bloom { CountingFilter, Shape, Title }
+
+pub type Catalog {
+  pub readonly shape: Shape,
+  pub readonly titles: Set<Title> = Set(),
+  pub readonly filter: CountingFilter = CountingFilter(),
+}
+  claim every bit: Int { @filter.uses(bit) == times_used(bit, @titles.keys(), @shape) }
+
+spec fn times_used(bit: Int, titles: [Title], shape: Shape) -> Int {
+  titles.sum(title => shape.pattern(title).count(each => each == bit))
+}
+
+pub fn Catalog.new(shape: Shape) -> Catalog { Catalog { shape } }
+
+// Does nothing if the catalog already has the title.
+pub fn Catalog.add(edit self, title: Title) {
+  claim every other: Title {
+    @titles.has(other) == (other == title or (old @titles).has(other))
+  }
+
+  if @titles.add(title) { @filter.add(@shape.pattern(title)) }
+}
+
+// Returns false if the catalog doesn't have the title.
+pub fn Catalog.remove(edit self, title: Title) -> Bool {
+  claim result == (old @titles).has(title)
+  claim every other: Title {
+    @titles.has(other) == (other != title and (old @titles).has(other))
+  }
+
+  if not @titles.swap_remove(title) { return false }
+  @filter.remove(@shape.pattern(title))
+  true
+}
+
+// Whatever was added or removed before, the filter matches every title that's in the catalog.
+pub proof fn no_hint_is_erased(catalog: Catalog, title: Title) {
+  require catalog.titles.has(title)
+  claim bloom.matches(catalog.filter.bits, catalog.shape.pattern(title))
+}
+
+// Shows that a title was looked up in a catalog and was there. Only this module can create one, so
+// no hint can be passed off as a find.
+pub type Confirmation { pub readonly title: Title }
+
+pub Confirmation is Equal
+
+pub fn Catalog.confirm(self, title: Title) -> Confirmation? {
+  claim (result is not none) == @titles.has(title)
+  claim if result is some(confirmation) { confirmation.title == title }
+
+  if @titles.has(title) { Confirmation { title } } else { none }
+}

@@ -1,0 +1,47 @@
+// With so few titles and bits, titles often share a bit.
+type Book = Int where 0 <= it <= 5
+type FewBits = Int where 1 <= it <= 12
+type Change = add(Book) | remove(Book)
+
+fn title_of(book: Int) -> Title { Title("book {book}") }
+
+test "the filter always has just the bits of the titles that are held" (
+  bits: FewBits,
+  changes: List<Change>,
+) {
+  shape = Shape { bits, hashes: 3 }
+  var catalog = Catalog(shape), held = Set<Int>()
+  for change in changes {
+    match change {
+      :add(book) => {
+        catalog.add(title_of(book))
+        held.add(book)
+      }
+      :remove(book) => expect catalog.remove(title_of(book)) == held.swap_remove(book)
+    }
+
+    needed = held.keys().flat_map(book => shape.pattern(title_of(book)))
+    expect catalog.filter.bits.list() == Set.of(needed).keys().sorted()
+    for book in 0..=5 {
+      expect (catalog.confirm(title_of(book)) is not none) == held.has(book)
+    }
+  }
+}
+
+test "a bit that a thousand titles share lasts until the last is removed" {
+  var catalog = Catalog(Shape { bits: 1, hashes: 4 })
+  for book in 0..1000 { catalog.add(title_of(book)) }
+  for book in 0..1000 {
+    expect catalog.filter.bits.has(0)
+    expect catalog.remove(title_of(book))
+  }
+
+  expect catalog.filter.bits.is_empty()
+}
+
+test "a title that only matches the filter isn't confirmed" {
+  var catalog = Catalog(Shape { bits: 1, hashes: 1 })
+  catalog.add(Title("Emma"))
+  expect bloom.matches(catalog.filter.bits, catalog.shape.pattern(Title("Ulysses")))
+  expect catalog.confirm(Title("Ulysses")) is none
+}
