@@ -1,0 +1,67 @@
+// The layered filters that a library gives to a neighbor.
+import bitset { BitSet }
+import ./bloom
+
+pub const max_hops = 3
+
+pub type Hops = Int where 1 <= it <= max_hops
+
+// Distances are counted from the neighbor that gets these, so `one_hop` is the giver's own catalog.
+pub data Hints {
+  one_hop: BitSet = BitSet.new(),
+  two_hops: BitSet = BitSet.new(),
+  three_hops: BitSet = BitSet.new(),
+}
+
+pub fn Hints.layer(self, hops: Hops) -> read BitSet {
+  match hops {
+    1 => @one_hop
+    2 => @two_hops
+    3 => @three_hops
+  }
+}
+
+// Adds another neighbor's hints, which are a hop further away for whoever gets these. Its third
+// layer is dropped, so a hint can't circle the network after its book is gone.
+pub fn Hints.pass_on(edit self, heard: Hints) {
+  claim identical(@one_hop, old @one_hop)
+  claim every bit: Int { @two_hops.has(bit) == ((old @two_hops).has(bit) or heard.one_hop.has(bit)) }
+  claim every bit: Int {
+    @three_hops.has(bit) == ((old @three_hops).has(bit) or heard.two_hops.has(bit))
+  }
+
+  @two_hops.add_all(heard.one_hop)
+  @three_hops.add_all(heard.two_hops)
+}
+
+// Returns the least distance at which a title with this pattern may be held.
+pub fn Hints.nearest(self, pattern: [Size]) -> Hops? {
+  claim if result is some(hops) { bloom.matches(@layer(hops), pattern) }
+  claim every hops: Hops {
+    if bloom.matches(@layer(hops), pattern) { result is some(nearest) and nearest <= hops }
+  }
+
+  if bloom.matches(@one_hop, pattern) { return 1 }
+  if bloom.matches(@two_hops, pattern) { return 2 }
+  if bloom.matches(@three_hops, pattern) { return 3 }
+  none
+}
+
+pub fn Hints.has_same_bits(self, other: Hints) -> Bool {
+  @one_hop.key() == other.one_hop.key()
+    and @two_hops.key() == other.two_hops.key()
+    and @three_hops.key() == other.three_hops.key()
+}
+
+test "a hint gets one hop further each time it's passed on, and ends at three" {
+  var hints = Hints { one_hop: BitSet.of([4, 70]) }
+  for expected in 1..=max_hops {
+    expect hints.nearest([4, 70]) == expected and hints.nearest([4, 5]) is none
+    var next = Hints {}
+    next.pass_on(hints)
+    expect not next.has_same_bits(hints)
+    hints = next
+  }
+
+  expect hints.has_same_bits(Hints {})
+}
