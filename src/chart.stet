@@ -1,0 +1,68 @@
+// What a search has learned so far, and where that says to go next.
+import ./hints { Hops, max_hops }
+import ./neighbors { Lead, Name }
+
+// The leads of the reading room and of each library that was visited. One that didn't answer has
+// none, so no route passes through it.
+pub type Chart = Map<Name, List<Lead>>
+
+// The way to a library. `via` starts at the reading room, and has an entry for each hop.
+pub data Route { via: List<Name>, library: Name }
+
+pub fn Route.stops(self) -> List<Name> { @via + [@library] }
+
+// A library to visit, because the hints along its route put the title `hinted` hops from the
+// reading room.
+pub data Prospect { route: Route, hinted: Hops }
+
+// Whether the leads from `start` come to a library that hasn't been visited, with each of them
+// promising the title within the hops that are left.
+pub spec fn has_lead(chart: Chart, start: Name, hops_left: Int) -> Bool {
+  decreases max(hops_left, 0)
+
+  leads = chart.get(start) else return true
+  hops_left > 0 and any lead in leads {
+    lead.hops <= hops_left and has_lead(chart, lead.neighbor, hops_left - 1)
+  }
+}
+
+// Returns the unvisited library on the nearest promising lead.
+//
+// This starts from the reading room each time, which is how a search backs out of a false lead. It
+// also means that a library which was first reached the long way round has its leads followed once
+// a shorter way is known, with no second visit.
+pub fn nearest_prospect(chart: Chart, home: Name) -> Prospect? {
+  claim if result is none {
+    every hops: Hops { not has_lead(chart, home, hops) }
+  }
+
+  claim if result is some(prospect) {
+    has_lead(chart, home, prospect.hinted)
+      and not chart.has(prospect.route.library)
+      and prospect.route.via.size <= prospect.hinted
+      and every hops in 1..prospect.hinted { not has_lead(chart, home, hops) }
+  }
+
+  for hinted in 1..=max_hops {
+    invariant every hops in 1..hinted { not has_lead(chart, home, hops) }
+
+    if follow(chart, home, hinted) is some(route) { return Prospect { route, hinted } }
+  }
+
+  none
+}
+
+fn follow(chart: Chart, start: Name, hops_left: Size) -> Route? {
+  decreases hops_left
+  claim (result is not none) == has_lead(chart, start, hops_left)
+  claim if result is some(route) { not chart.has(route.library) and route.via.size <= hops_left }
+
+  leads = chart.get(start) else return Route { via: [], library: start }
+  for lead in leads {
+    if lead.hops <= hops_left and follow(chart, lead.neighbor, hops_left - 1) is some(rest) {
+      return Route { via: [start] + rest.via, library: rest.library }
+    }
+  }
+
+  none
+}
