@@ -2,6 +2,7 @@
 import ./bloom { CountingFilter, Shape, Title }
 
 pub type Catalog {
+  pub readonly owner: Text,
   pub readonly shape: Shape,
   pub readonly titles: Set<Title> = Set(),
   pub readonly filter: CountingFilter = CountingFilter(),
@@ -12,7 +13,7 @@ spec fn times_used(bit: Int, titles: [Title], shape: Shape) -> Int {
   titles.sum(title => shape.pattern(title).count(each => each == bit))
 }
 
-pub fn Catalog.new(shape: Shape) -> Catalog { Catalog { shape } }
+pub fn Catalog.new(owner: Str, shape: Shape) -> Catalog { Catalog { owner, shape } }
 
 // Does nothing if the catalog already has the title.
 pub fn Catalog.add(edit self, title: Title) {
@@ -41,15 +42,15 @@ pub proof fn no_hint_is_erased(catalog: Catalog, title: Title) {
   claim bloom.matches(catalog.filter.bits, catalog.shape.pattern(title))
 }
 
-// Shows that a title was looked up in a catalog and was there. Only this module can create one, so
+// Shows that a title was looked up in its holder's catalog and was there. Only this module can create one, so
 // no hint can be passed off as a find.
-pub type Confirmation { pub readonly title: Title }
+pub type Confirmation { pub readonly holder: Text, pub readonly title: Title }
 
 pub Confirmation is Equal
 
 pub fn Catalog.confirm(self, title: Title) -> Confirmation? {
   claim (result is not none) == @titles.has(title)
-  claim if result is some(confirmation) { confirmation.title == title }
+  claim if result is some(confirmation) { confirmation.holder == @owner and confirmation.title == title }
 
-  if @titles.has(title) { Confirmation { title } } else { none }
+  if @titles.has(title) { Confirmation { holder: @owner, title } } else { none }
 }

@@ -10,7 +10,7 @@ test "the filter always has just the bits of the titles that are held" (
   changes: List<Change>,
 ) {
   shape = Shape { bits, hashes: 3 }
-  var catalog = Catalog(shape), held = Set<Int>()
+  var catalog = Catalog("Brill", shape), held = Set<Int>()
   for change in changes {
     match change {
       :add(book) => {
@@ -29,7 +29,7 @@ test "the filter always has just the bits of the titles that are held" (
 }
 
 test "a bit that a thousand titles share lasts until the last is removed" {
-  var catalog = Catalog(Shape { bits: 1, hashes: 4 })
+  var catalog = Catalog("Brill", Shape { bits: 1, hashes: 4 })
   for book in 0..1000 { catalog.add(title_of(book)) }
   for book in 0..1000 {
     expect catalog.filter.bits.has(0)
@@ -40,7 +40,7 @@ test "a bit that a thousand titles share lasts until the last is removed" {
 }
 
 test "a title that only matches the filter isn't confirmed" {
-  var catalog = Catalog(Shape { bits: 1, hashes: 1 })
+  var catalog = Catalog("Brill", Shape { bits: 1, hashes: 1 })
   catalog.add(Title("Emma"))
   expect bloom.matches(catalog.filter.bits, catalog.shape.pattern(Title("Ulysses")))
   expect catalog.confirm(Title("Ulysses")) is none

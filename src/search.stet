@@ -1,0 +1,117 @@
+// One search for one title. It stays with the reading room that began it, and asks one library at
+// a time, so a lost message can neither lose the search nor make a second copy of its budget.
+import ./bloom { Title }
+import ./catalog { Confirmation }
+import ./chart { Chart, Prospect, Route, has_lead, nearest_prospect }
+import ./hints { Hops }
+import ./neighbors { Lead, Name }
+
+// What a library says once it has checked its catalog.
+pub type Answer = held(Confirmation) | not_here(List<Lead>)
+
+// `answer` is none if the library was offline, or the messages were lost.
+pub data Visit { route: Route, hinted: Hops, answer: Answer? }
+
+pub type Status = asking(Prospect) | found(Route, Confirmation) | gave_up | out_of_leads
+
+pub type Search {
+  pub readonly home: Name,
+  pub readonly title: Title,
+  pub readonly budget: Size,
+  pub readonly trail: List<Visit>,
+  pub readonly status: Status,
+  chart: Chart,
+}
+  // The visit that's under way counts toward the budget too.
+  claim @trail.size + (if @status is :asking(_) { 1 } else { 0 }) <= @budget
+  // A find is confirmed for this title, by the library that the route ends at.
+  claim if @status is :found(route, confirmation) {
+    confirmation.title == @title and confirmation.holder == route.library
+  }
+  claim if @status is :gave_up {
+    @trail.size == @budget and any hops: Hops { has_lead(@chart, @home, hops) }
+  }
+  claim if @status is :out_of_leads {
+    every hops: Hops { not has_lead(@chart, @home, hops) }
+  }
+  // No library is visited twice, and the reading room isn't visited at all.
+  claim if @status is :asking(prospect) { not @chart.has(prospect.route.library) }
+  claim every later, visit in @trail {
+    visit.route.library != @home
+      and every earlier in 0..later { @trail[earlier].route.library != visit.route.library }
+  }
+  // The chart has every lead that a visit gave, and no library but those visited and the home.
+  claim every visit in @trail { @chart.get(visit.route.library) == leads_in(visit.answer) }
+  claim @chart.has(@home) and @chart.size == @trail.size + 1
+
+// Begins a search with the reading room's own answer, which costs no visit.
+pub fn Search.new(home: Name, title: Title, budget: Size, own_answer: Answer) -> Search {
+  require is_from(own_answer, home, title)
+  claim result.home == home and result.title == title and result.budget == budget
+  claim result.trail.is_empty() and result.chart.get(home) == leads_in(own_answer)
+  claim (result.status is :found(_, _)) == (own_answer is :held(_))
+
+  var chart = Chart()
+  chart[home] = leads_in(own_answer)
+  status: Status = match own_answer {
+    :held(confirmation) => :found(Route { via: [], library: home }, confirmation)
+    :not_here(_) => next_status(chart, home, budget)
+  }
+
+  Search { home, title, budget, trail: [], status, chart }
+}
+
+// Ends the visit to `library`, and chooses the next. Returns false and changes nothing if that
+// isn't the visit that's under way, as when an answer comes late or twice.
+pub fn Search.end_visit(edit self, library: Name, answer: Answer?) -> Bool {
+  claim @home == old @home and @title == old @title and @budget == old @budget
+  claim result
+    == (old @status is :asking(prospect)
+      and prospect.route.library == library
+      and is_from(answer, library, @title))
+  claim if result {
+    @trail.size == old @trail.size + 1
+      and @trail[@trail.size - 1].answer == answer
+      and @chart.get(@home) == (old @chart).get(@home)
+      and (@status is :found(_, _)) == (answer is some(:held(_)))
+  } else {
+    identical(self, old self)
+  }
+
+  :asking(Prospect { route, hinted }) = @status else return false
+  if route.library != library or not is_from(answer, library, @title) { return false }
+
+  @trail.push(Visit { route, hinted, answer })
+  @chart[library] = leads_in(answer)
+  @status = if answer is some(:held(confirmation)) {
+    :found(route, confirmation)
+  } else {
+    next_status(@chart, @home, @budget - @trail.size)
+  }
+
+  true
+}
+
+// A visit is wasted unless it's on the way to the holder.
+pub fn Search.is_wasted(self, visit: Visit) -> Bool {
+  not (@status is :found(route, _) and route.stops().has(visit.route.library))
+}
+
+pub fn Search.wasted_visits(self) -> Int { @trail.count(visit => @is_wasted(visit)) }
+
+// Leads are looked at before the budget, so that a search whose last visit also used up its last
+// lead doesn't suggest that a larger budget might help.
+fn next_status(chart: Chart, home: Name, visits_left: Int) -> Status {
+  prospect = nearest_prospect(chart, home) else return :out_of_leads
+  if visits_left > 0 { :asking(prospect) } else { :gave_up }
+}
+
+// Returns false for a confirmation that's about another library or another title.
+fn is_from(answer: Answer?, library: Name, title: Title) -> Bool {
+  some(:held(confirmation)) = answer else return true
+  confirmation.holder == library and confirmation.title == title
+}
+
+fn leads_in(answer: Answer?) -> List<Lead> {
+  if answer is some(:not_here(leads)) { leads } else { [] }
+}
