@@ -1,0 +1,114 @@
+// A simulated network of libraries. It carries envelopes between neighbors in a random order, loses
+// some, and drops those for a library that's offline.
+import random
+import ./bloom { Shape, Title }
+import ./library { Envelope, Library }
+import ./neighbors { Name }
+import ./search { Search }
+
+// If every message were lost, an exchange of hints would never end.
+pub type LossPercent = Int where 0 <= it <= 99
+
+pub type Network {
+  pub readonly shape: Shape,
+  pub readonly libraries: Map<Name, Library> = Map(),
+  offline: Set<Name> = Set(),
+  // The libraries that may have hints to share, so that a round needn't wake all of them.
+  stirred: Set<Name> = Set(),
+  in_flight: List<Envelope> = [],
+  loss: LossPercent,
+  rng: random.Rng,
+}
+
+pub fn Network.new(shape: Shape, loss: LossPercent, seed: Int) -> Network {
+  Network { shape, loss, rng: random.new(seed) }
+}
+
+pub fn Network.add_library(edit self, name: Name) {
+  require not @libraries.has(name)
+
+  @libraries[name] = Library(name, @shape)
+}
+
+pub fn Network.link(edit self, first: Name, second: Name) {
+  require first != second
+
+  @stir(first, library => library.add_neighbor(second))
+  @stir(second, library => library.add_neighbor(first))
+}
+
+pub fn Network.add_title(edit self, name: Name, title: Title) {
+  @stir(name, library => library.add_title(title))
+}
+
+// Returns false if the library doesn't hold the title.
+pub fn Network.remove_title(edit self, name: Name, title: Title) -> Bool {
+  @stir(name, library => library.remove_title(title))
+}
+
+pub fn Network.is_online(self, name: Str) -> Bool { not @offline.has(name) }
+
+// The library keeps its catalog and hints, and its neighbors aren't told.
+pub fn Network.take_offline(edit self, name: Name) { @offline.add(name) }
+
+pub fn Network.bring_online(edit self, name: Name) {
+  @offline.swap_remove(name)
+  @stirred.add(name)
+  @stirred.extend(@libraries[name].neighbors.by_name.keys())
+}
+
+// Lets the online libraries share hints in rounds, until none owes any to another.
+pub fn Network.exchange_hints(edit self) {
+  while not @stirred.is_empty() or not @in_flight.is_empty() {
+    for name in replace(edit @stirred, Set()) { @share_hints(name) }
+    @deliver_all()
+  }
+}
+
+// Runs a search to its end. Its wait for an answer runs out once nothing is left in flight.
+pub fn Network.search(edit self, home: Name, title: Title, budget: Size) -> Search {
+  require @is_online(home)
+
+  (id, question) = @libraries[home].begin_search(title, budget)
+  @send(question)
+  loop {
+    @deliver_all()
+    if @libraries[home].collect(id) is some(ended) { return ended }
+    @send(@libraries[home].time_out(id))
+  }
+}
+
+fn Network.stir<T>(edit self, name: Str, change: fn(edit Library) -> T) -> T {
+  @stirred.add(name)
+  change(edit @libraries[name])
+}
+
+fn Network.share_hints(edit self, name: Str) {
+  if not @is_online(name) { return }
+  for envelope in take @libraries[name].share_hints() {
+    // An offline neighbor can't acknowledge, so it mustn't keep the exchange going.
+    if @is_online(envelope.recipient()) { @stirred.add(name) }
+    @send(envelope)
+  }
+}
+
+fn Network.send(edit self, take outgoing: Envelope?) {
+  envelope = take outgoing else return
+  if not @libraries[envelope.sender()].neighbors.by_name.has(envelope.recipient()) {
+    panic("a library only sends to its neighbors")
+  }
+
+  if @rng.below(100) >= @loss { @in_flight.push(envelope) }
+}
+
+fn Network.deliver_all(edit self) {
+  while not @in_flight.is_empty() { @deliver_one() }
+}
+
+fn Network.deliver_one(edit self) {
+  envelope = @in_flight.swap_remove(@rng.below(@in_flight.size))
+  recipient: Name = envelope.recipient()
+  if not @is_online(recipient) { return }
+  if envelope.message is :hints(_) { @stirred.add(recipient) }
+  @send(@libraries[recipient].receive(envelope))
+}
