@@ -1,3 +1,5 @@
+import ./library { SearchId }
+
 const roomy = Shape { bits: 1024, hashes: 3 }
 
 // Each link is two letters, which name its libraries.
@@ -61,4 +63,186 @@ test "a removed title's hints die out in a loop, however many messages are lost"
   expect network.libraries["A"].neighbors.leads(roomy.pattern(Title("Emma"))).size == 2
   expect network.remove_title("C", Title("Emma"))
   expect network.trail_to_emma() == " out of leads"
+}
+
+// A plain model of the county, which sees every catalog and has no filters or messages.
+type County {
+  links: Set<(Text, Text)> = Set(),
+  holdings: Set<(Text, Text)> = Set(),
+  closed: Set<Text> = Set(),
+}
+
+const villages: List<Text> = ["A", "B", "C", "D", "E", "F", "G", "H", "I"]
+const books: List<Text> = ["Emma", "Kim", "Ulysses", "Walden", "Dracula", "Ivanhoe"]
+
+// Filters this small give false leads all the time.
+type FewBits = Int where 1 <= it <= 40
+
+fn pick(edit rng: random.Rng, names: [Text]) -> Text { names[rng.below(names.size)] }
+
+fn empty_network(bits: FewBits, loss: LossPercent, seed: Int) -> Network {
+  var network = Network(Shape { bits, hashes: 2 }, loss, seed)
+  for name in villages { network.add_library(name) }
+  network
+}
+
+// Makes one random change to both the model and the network.
+fn County.change(edit self, edit network: Network, edit rng: random.Rng) {
+  name = pick(edit rng, villages)
+  other = pick(edit rng, villages)
+  book = pick(edit rng, books)
+  match rng.below(10) {
+    0..=1 => if name != other and @links.size < 26 {
+      @links.extend([(name, other), (other, name)])
+      network.link(name, other)
+    }
+    2..=3 => {
+      @holdings.add((name, book))
+      network.add_title(name, Title(book))
+    }
+    4..=6 => expect network.remove_title(name, Title(book)) == @holdings.swap_remove((name, book))
+    7 => {
+      @closed.add(name)
+      network.take_offline(name)
+    }
+    else => {
+      @closed.swap_remove(name)
+      network.bring_online(name)
+    }
+  }
+}
+
+// Returns how far away the nearest copy is, through open libraries and within three hops.
+fn County.distance_to(self, home: Text, book: Text) -> Int? {
+  var reached: List<Text> = [home]
+  for hops in 0..=3 {
+    if reached.any(name => @holdings.has((name, book))) { return hops }
+    reached = villages.filter(name => {
+      not @closed.has(name) and reached.any(near => @links.has((near, name)))
+    })
+  }
+
+  none
+}
+
+// Returns the books at the end of each walk of `hops` links that starts `from`, `to` and never
+// turns straight back.
+fn County.books_along(self, from: Text, to: Text, hops: Int) -> List<Text> {
+  if hops == 1 { return books.filter(book => @holdings.has((to, book))) }
+  villages
+    .filter(next => next != from and @links.has((to, next)))
+    .flat_map(next => @books_along(to, next, hops - 1))
+}
+
+test "a search finds the nearest copy, and a smaller budget only cuts its trail short" (
+  bits: FewBits,
+  seed: u32,
+) {
+  var rng = random.new(seed), county = County {}, network = empty_network(bits, 0, seed)
+  for _ in 0..20 {
+    for _ in 0..6 { county.change(edit network, edit rng) }
+    home = pick(edit rng, villages)
+    book = pick(edit rng, books)
+    if county.closed.has(home) { continue }
+
+    network.exchange_hints()
+    full = network.search(home, Title(book), villages.size - 1)
+    if county.distance_to(home, book) is some(hops) {
+      expect full.status is :found(route, _)
+        and route.via.size == hops
+        and county.holdings.has((route.library, book))
+        and full.wasted_visits() == full.trail.size - hops
+    } else {
+      expect full.status is :out_of_leads and full.wasted_visits() == full.trail.size
+    }
+
+    expect full.trail.map(visit => visit.hinted).is_sorted()
+    expect full.trail.all(visit => (visit.answer is none) == county.closed.has(visit.route.library))
+
+    budget = rng.below(full.trail.size + 1)
+    limited = network.search(home, Title(book), budget)
+    expect limited.trail == full.trail[..budget]
+    expect limited.status == if budget < full.trail.size { :gave_up } else { full.status }
+  }
+}
+
+// A search that's under way, with the libraries that its questions have reached, and those of them
+// that held the book at that moment.
+type Watched { book: Text, budget: Size, asked: Set<Text> = Set(), holders: Set<Text> = Set() }
+
+// Delivers any one envelope, and sometimes leaves a copy in flight to arrive again later.
+fn Network.deliver_watched(
+  edit self,
+  county: County,
+  edit watched: Map<(Text, SearchId), Watched>,
+  edit rng: random.Rng,
+) {
+  if @in_flight.is_empty() { return }
+  envelope = @in_flight.swap_remove(rng.below(@in_flight.size))
+  name: Text = envelope.recipient()
+  if envelope.message is :question(id, _) and envelope.hop == envelope.stops.size - 1 {
+    if edit watched.get((envelope.stops[0], id)) is some(watch) {
+      watch.asked.add(name)
+      expect watch.asked.size <= watch.budget
+      if county.holdings.has((name, watch.book)) { watch.holders.add(name) }
+    }
+  }
+
+  var later = replace(edit @in_flight, [envelope])
+  if rng.below(5) == 0 { later.push(envelope) }
+  @deliver_one()
+  @in_flight.append(later)
+}
+
+test "searches, changes and hints all at once, with late, repeated and lost messages" (
+  bits: FewBits,
+  seed: u32,
+) {
+  var rng = random.new(seed), county = County {}, network = empty_network(bits, 10, seed)
+  var watched = Map<(Text, SearchId), Watched>()
+  for _ in 0..60 { county.change(edit network, edit rng) }
+  network.exchange_hints()
+
+  for _ in 0..400 {
+    name = pick(edit rng, villages)
+    match rng.below(20) {
+      0..=1 => county.change(edit network, edit rng)
+      2..=4 => network.share_hints(name)
+      5 => {
+        var watch = Watched { book: pick(edit rng, books), budget: rng.below(5) }
+        if county.holdings.has((name, watch.book)) { watch.holders.add(name) }
+        (id, question) = network.libraries[name].begin_search(Title(watch.book), watch.budget)
+        watched[(name, id)] = watch
+        network.send(question)
+      }
+      6 => for (home, id), _ in watched { network.send(network.libraries[home].time_out(id)) }
+      else => network.deliver_watched(county, edit watched, edit rng)
+    }
+  }
+
+  // Every search ends, and a find names a library that had the book when this search asked it.
+  for (home, id) in watched.keys() {
+    for _ in 0..4 * library.tries_per_visit {
+      while not network.in_flight.is_empty() {
+        network.deliver_watched(county, edit watched, edit rng)
+      }
+
+      network.send(network.libraries[home].time_out(id))
+    }
+
+    ended = network.libraries[home].collect(id) else panic("the search never ended")
+    if ended.status is :found(route, _) { expect watched[(home, id)].holders.has(route.library) }
+  }
+
+  // One exchange then leaves every layer with just the bits that it should have.
+  for name in county.closed { network.bring_online(name) }
+  network.exchange_hints()
+  for (name, neighbor) in county.links {
+    heard = network.libraries[name].neighbors.by_name[neighbor].heard
+    for hops in 1..=3 {
+      patterns = county.books_along(name, neighbor, hops)
+        .flat_map(book => network.shape.pattern(Title(book)))
+      expect heard.hints.layer(hops).list() == Set.of(patterns).keys().sorted()
+    }
+  }
 }
