@@ -1,0 +1,77 @@
+// The lines of a script, which describes the libraries and what happens to them.
+import unicode
+import ./neighbors { Name }
+
+// A title is kept as it was typed, for the report.
+pub type Statement =
+  | library(Name)
+  | link(Name, Name)
+  | add(Name, title: Text)
+  | remove(Name, title: Text)
+  | find(Name, title: Text)
+  | offline(Name)
+  | online(Name)
+  | budget(Size)
+  | pause_hints
+  | resume_hints
+
+// What's wrong with a line, in words for whoever wrote it.
+pub data Mistake { message: Text }
+
+// Returns none for a blank line or a comment.
+pub fn parse(line: [u8]) -> Statement? {
+  text = unicode.trim(line.utf8() else fail Mistake { message: "the line isn't UTF-8" })
+  if text.is_empty() or text.starts_with("#") { return none }
+
+  keyword = text.words().first() else panic("a line that isn't blank has a word")
+  rest = unicode.trim(text[keyword.size..])
+  match keyword {
+    "library" => :library(
+      parse_name(rest) else fail expected("library NAME, with no comma or colon in the name")
+    )
+    "link" => {
+      (first, second) = parse_two_names(rest) else fail expected("link NAME, NAME")
+      :link(first, second)
+    }
+    "add" => {
+      (name, title) = parse_name_and_title(rest) else fail expected("add NAME: TITLE")
+      :add(name, title)
+    }
+    "remove" => {
+      (name, title) = parse_name_and_title(rest) else fail expected("remove NAME: TITLE")
+      :remove(name, title)
+    }
+    "find" => {
+      (name, title) = parse_name_and_title(rest) else fail expected("find NAME: TITLE")
+      :find(name, title)
+    }
+    "offline" => :offline(parse_name(rest) else fail expected("offline NAME"))
+    "online" => :online(parse_name(rest) else fail expected("online NAME"))
+    "budget" => :budget(parse_size(rest) else fail expected("budget VISITS, from 0 to 2^56"))
+    "pause" => if rest == "hints" { :pause_hints } else { fail expected("pause hints") }
+    "resume" => if rest == "hints" { :resume_hints } else { fail expected("resume hints") }
+    else =>
+      fail expected("library, link, add, remove, find, offline, online, budget, pause or resume")
+  }
+}
+
+fn expected(form: Str) -> Mistake { Mistake { message: "expected {form}" } }
+
+fn parse_name(text: Str) -> Name? {
+  name = unicode.trim(text)
+  if name.is_empty() or name.has(',') or name.has(':') { none } else { name }
+}
+
+fn parse_two_names(text: Str) -> (Name, Name)? {
+  (first, second) = text.cut(',')
+  (try parse_name(first), try parse_name(try second))
+}
+
+// Only the first colon separates them, so a title may have more.
+fn parse_name_and_title(text: Str) -> (Name, Text)? {
+  (name, rest) = text.cut(':')
+  title = unicode.trim(try rest)
+  if title.is_empty() { none } else { (try parse_name(name), title) }
+}
+
+fn parse_size(text: Str) -> Size? { Size.of(try text.parse_digits(10)) }

@@ -1,0 +1,39 @@
+test "each kind of line" {
+  expect parse("library Little Snoring") == :library("Little Snoring")
+  expect parse("  link\tLittle Snoring ,Brill ") == :link("Little Snoring", "Brill")
+  expect parse("add Brill: 2001: A Space Odyssey") == :add("Brill", "2001: A Space Odyssey")
+  expect parse("remove Brill:Eats, Shoots #2") == :remove("Brill", "Eats, Shoots #2")
+  expect parse("find Brill: Emma") == :find("Brill", "Emma")
+  expect parse("offline Brill") == :offline("Brill")
+  expect parse("online Brill") == :online("Brill")
+  expect parse("budget 0") == :budget(0)
+  expect parse("pause hints") == :pause_hints
+  expect parse("resume hints") == :resume_hints
+  expect parse(each("", " \t", "\u{a0}", "  # find Brill: Emma")) is none
+}
+
+test "a malformed line is a mistake" {
+  line = each(
+    "library",
+    "library A, B",
+    "link A",
+    "link A, B, C",
+    "add A",
+    "add A: ",
+    "find : Kim",
+    "offline",
+    "budget -1",
+    "budget 99999999999999999999",
+    "pause",
+    "resume all",
+    "lend A: Kim",
+  )
+  expect parse(line) fails Mistake { .. }
+}
+
+expect parse("link A B") fails Mistake { message: "expected link NAME, NAME" }
+expect parse([0xff]) fails Mistake { message: "the line isn't UTF-8" }
+
+test "no line makes the parser panic" (rest: Text) {
+  _ = parse(each("", "library ", "link ", "add ", "budget ") + rest) catch Mistake(_) { none }
+}
