@@ -1,0 +1,145 @@
+// Puts searches into words, and adds them up.
+import printf
+import unicode
+import ./chart { Route }
+import ./hints { Hops }
+import ./neighbors { Name }
+import ./network { Network }
+import ./search { Search, Visit }
+
+pub type Report {
+  text: Text = "",
+  found: Int = 0,
+  gave_up: Int = 0,
+  out_of_leads: Int = 0,
+  not_searched: Int = 0,
+  visits: Int = 0,
+  wasted: Int = 0,
+  unanswered: Int = 0,
+}
+
+pub fn Report.new() -> Report { Report {} }
+
+// `title` is the search's title as it was typed.
+pub fn Report.add_search(edit self, title: Str, search: Search) {
+  @add_heading(search.home, title)
+  for line in unicode.format_table(trail_rows(search), [:right]).lines() { @add_line("  {line}") }
+
+  outcome = match search.status {
+    :found(route, confirmation) => {
+      @found += 1
+      distance = if route.via.is_empty() {
+        "on its own shelves"
+      } else {
+        "{route.via.size.with_noun("hop")} away"
+      }
+
+      "Found at {confirmation.holder}, {distance}."
+    }
+    :gave_up => {
+      @gave_up += 1
+      "Gave up: the budget is spent, with a lead still untried."
+    }
+    :out_of_leads => {
+      @out_of_leads += 1
+      "Out of leads."
+    }
+    :asking(_) => panic("only a search that has ended is reported")
+  }
+
+  wasted = search.wasted_visits()
+  unanswered = search.trail.count(visit => visit.answer is none)
+  @visits += search.trail.size
+  @wasted += wasted
+  @unanswered += unanswered
+  @add_line("  {outcome} {visit_counts(search.trail.size, wasted, unanswered)}.")
+  @add_line("")
+}
+
+pub fn Report.add_offline_request(edit self, home: Name, title: Str) {
+  @not_searched += 1
+  @add_heading(home, title)
+  @add_line("  Not searched: {home} is offline.")
+  @add_line("")
+}
+
+// Adds the totals, and how full the network's hints are, and returns the whole report.
+pub fn Report.finish(edit self, network: Network) -> Text {
+  requests = @found + @gave_up + @out_of_leads + @not_searched
+  var outcomes = "{@found} found, {@gave_up} gave up, {@out_of_leads} out of leads"
+  if @not_searched > 0 { outcomes += ", {@not_searched} not searched" }
+  @add_line("{requests.with_noun("request")}: {outcomes}.")
+  @add_line("{visit_counts(@visits, @wasted, @unanswered)}.")
+  @add_line(
+    "Hints of {network.shape.bits.with_noun("bit")} are {percent_full(network, 1)}% full at one hop, "
+      + "{percent_full(network, 2)}% at two and {percent_full(network, 3)}% at three."
+  )
+  @text
+}
+
+fn Report.add_heading(edit self, home: Name, title: Str) {
+  @add_line("{home} asks for \"{title}\"")
+}
+
+fn Report.add_line(edit self, line: Str) {
+  @text += printf.replace_control_chars(line)
+  @text += "\n"
+}
+
+fn visit_counts(visits: Int, wasted: Int, unanswered: Int) -> Text {
+  counts = "{visits.with_noun("visit")}, {wasted.with_commas()} wasted"
+  if unanswered == 0 { counts } else { "{counts} ({unanswered.with_commas()} unanswered)" }
+}
+
+fn trail_rows(search: Search) -> List<List<Text>> {
+  var rows = List<List<Text>>()
+  for index, visit in search.trail {
+    if index > 0 and turning_point(search.trail[index - 1].route, visit.route) is some(name) {
+      rows.push(["", "back to {name}"])
+    }
+
+    var row: List<Text> = [
+      "{index + 1}",
+      visit.route.stops().join(" > "),
+      "hinted at {visit.hinted.with_noun("hop")}",
+      describe_answer(visit),
+    ]
+    if search.is_wasted(visit) { row.push("wasted") }
+    rows.push(row)
+  }
+
+  rows
+}
+
+// Returns the library that a search backs out to between two visits, or none if it goes straight
+// on.
+fn turning_point(previous: Route, next: Route) -> Name? {
+  stops = previous.stops()
+  for index, stop in stops {
+    // Both start at the reading room, so they never differ at index 0.
+    if next.via.get(index) != stop { return stops[index - 1] }
+  }
+
+  none
+}
+
+fn describe_answer(visit: Visit) -> Text {
+  match visit.answer {
+    some(:held(_)) => "has it"
+    some(:not_here(_)) => "not here"
+    none => "no answer"
+  }
+}
+
+// Returns the share of one layer's bits that are set, over all the hints that libraries hold.
+fn percent_full(network: Network, hops: Hops) -> Text {
+  var set = 0, total = 0
+  for _, library in network.libraries {
+    for _, neighbor in library.neighbors.by_name {
+      set += neighbor.heard.hints.layer(hops).count()
+      total += network.shape.bits
+    }
+  }
+
+  (if total == 0 { 0.0 } else { 100.0 * F64(set) / F64(total) }).to_fixed(1)
+}

@@ -1,0 +1,53 @@
+import ./bloom { Shape, Title }
+
+test "a trail shows where the search backed out, and which visits were wasted" {
+  // With one bit, any title matches every library that has a book.
+  var network = Network(Shape { bits: 1, hashes: 1 }, 0, 1)
+  for name in ["Ashford", "Brill", "Cray", "Dent", "Eype"] { network.add_library(name) }
+  network.link("Ashford", "Brill")
+  network.link("Ashford", "Cray")
+  network.link("Cray", "Dent")
+  network.link("Cray", "Eype")
+  network.add_title("Brill", Title("Kim"))
+  network.add_title("Dent", Title("Kim"))
+  network.add_title("Eype", Title("Emma"))
+  network.exchange_hints()
+  network.take_offline("Brill")
+
+  var report = Report()
+  report.add_search("Emma", network.search("Ashford", Title("Emma"), 9))
+  report.add_search("Emma", network.search("Cray", Title("Emma"), 1))
+  report.add_search("Kim", network.search("Dent", Title("Kim"), 1))
+  report.add_offline_request("Brill", "Kim")
+  expect report.finish(network) == """
+    Ashford asks for "Emma"
+      1  Ashford > Brill        hinted at 1 hop   no answer  wasted
+         back to Ashford
+      2  Ashford > Cray         hinted at 2 hops  not here
+      3  Ashford > Cray > Dent  hinted at 2 hops  not here   wasted
+         back to Cray
+      4  Ashford > Cray > Eype  hinted at 2 hops  has it
+      Found at Eype, 2 hops away. 4 visits, 2 wasted (1 unanswered).
+
+    Cray asks for "Emma"
+      1  Cray > Dent  hinted at 1 hop  not here  wasted
+      Gave up: the budget is spent, with a lead still untried. 1 visit, 1 wasted.
+
+    Dent asks for "Kim"
+      Found at Dent, on its own shelves. 0 visits, 0 wasted.
+
+    Brill asks for "Kim"
+      Not searched: Brill is offline.
+
+    4 requests: 2 found, 1 gave up, 0 out of leads, 1 not searched.
+    5 visits, 3 wasted (1 unanswered).
+    Hints of 1 bit are 37.5% full at one hop, 50.0% at two and 37.5% at three.
+
+    """
+}
+
+test "a title can't send control characters to the terminal" {
+  var report = Report()
+  report.add_offline_request("Brill", "\u{1b}[2J")
+  expect not report.text.has('\u{1b}')
+}
