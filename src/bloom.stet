@@ -45,23 +45,29 @@ pub fn CountingFilter.new() -> CountingFilter {
 }
 
 pub fn CountingFilter.add(edit self, pattern: [Size]) {
-  claim every bit: Int { @uses(bit) == (old self).uses(bit) + pattern.count(each => each == bit) }
+  claim every bit: Int {
+    @uses(bit) == (old self).uses(bit) + pattern.count(each => each == bit)
+  }
 
   for done, added in pattern {
     invariant every bit: Int {
       @uses(bit) == (old self).uses(bit) + pattern[..done].count(each => each == bit)
     }
+
     @count(added, 1)
   }
 }
 
 pub fn CountingFilter.remove(edit self, pattern: [Size]) {
-  claim every bit: Int { @uses(bit) == (old self).uses(bit) - pattern.count(each => each == bit) }
+  claim every bit: Int {
+    @uses(bit) == (old self).uses(bit) - pattern.count(each => each == bit)
+  }
 
   for done, removed in pattern {
     invariant every bit: Int {
       @uses(bit) == (old self).uses(bit) - pattern[..done].count(each => each == bit)
     }
+
     @count(removed, -1)
   }
 }

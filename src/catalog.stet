@@ -42,15 +42,17 @@ pub proof fn no_hint_is_erased(catalog: Catalog, title: Title) {
   claim bloom.matches(catalog.filter.bits, catalog.shape.pattern(title))
 }
 
-// Shows that a title was looked up in its holder's catalog and was there. Only this module can create one, so
-// no hint can be passed off as a find.
+// Shows that a title was looked up in its holder's catalog and was there. Only this module can
+// create one, so no hint can be passed off as a find.
 pub type Confirmation { pub readonly holder: Text, pub readonly title: Title }
 
 pub Confirmation is Equal
 
 pub fn Catalog.confirm(self, title: Title) -> Confirmation? {
   claim (result is not none) == @titles.has(title)
-  claim if result is some(confirmation) { confirmation.holder == @owner and confirmation.title == title }
+  claim if result is some(confirmation) {
+    confirmation.holder == @owner and confirmation.title == title
+  }
 
   if @titles.has(title) { Confirmation { holder: @owner, title } } else { none }
 }

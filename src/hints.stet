@@ -25,7 +25,10 @@ pub fn Hints.layer(self, hops: Hops) -> read BitSet {
 // layer is dropped, so a hint can't circle the network after its book is gone.
 pub fn Hints.pass_on(edit self, heard: Hints) {
   claim identical(@one_hop, old @one_hop)
-  claim every bit: Int { @two_hops.has(bit) == ((old @two_hops).has(bit) or heard.one_hop.has(bit)) }
+  claim every bit: Int {
+    @two_hops.has(bit) == ((old @two_hops).has(bit) or heard.one_hop.has(bit))
+  }
+
   claim every bit: Int {
     @three_hops.has(bit) == ((old @three_hops).has(bit) or heard.two_hops.has(bit))
   }
