@@ -43,26 +43,47 @@ pub fn nearest_prospect(chart: Chart, home: Name) -> Prospect? {
       and every hops in 1..prospect.hinted { not has_lead(chart, home, hops) }
   }
 
+  var dead_ends = DeadEnds()
   for hinted in 1..=max_hops {
     invariant every hops in 1..hinted { not has_lead(chart, home, hops) }
+    invariant are_dead(chart, dead_ends)
 
-    if follow(chart, home, hinted) is some(route) { return Prospect { route, hinted } }
+    if follow(chart, home, hinted, edit dead_ends) is some(route) {
+      return Prospect { route, hinted }
+    }
   }
 
   none
 }
 
-fn follow(chart: Chart, start: Name, hops_left: Size) -> Route? {
+// The libraries that lead nowhere with a given number of hops left. Where most libraries are
+// neighbors, many routes come to each one, and this saves looking at its leads every time.
+type DeadEnds = Set<(Name, Size)>
+
+spec fn are_dead(chart: Chart, dead_ends: DeadEnds) -> Bool {
+  every end in dead_ends { not has_lead(chart, end.0, end.1) }
+}
+
+fn follow(chart: Chart, start: Name, hops_left: Size, edit dead_ends: DeadEnds) -> Route? {
+  proved require are_dead(chart, dead_ends)
   decreases hops_left
   claim (result is not none) == has_lead(chart, start, hops_left)
   claim if result is some(route) { not chart.has(route.library) and route.via.size <= hops_left }
+  claim are_dead(chart, dead_ends)
 
   leads = chart.get(start) else return Route { via: [], library: start }
-  for lead in leads {
-    if lead.hops <= hops_left and follow(chart, lead.neighbor, hops_left - 1) is some(rest) {
-      return Route { via: [start] + rest.via, library: rest.library }
+  if hops_left == 0 or dead_ends.has((start, hops_left)) { return none }
+  for done, lead in leads {
+    invariant are_dead(chart, dead_ends)
+    invariant every tried in leads[..done] {
+      tried.hops > hops_left or not has_lead(chart, tried.neighbor, hops_left - 1)
     }
+
+    if lead.hops > hops_left { continue }
+    rest = follow(chart, lead.neighbor, hops_left - 1, edit dead_ends) else continue
+    return Route { via: [start] + rest.via, library: rest.library }
   }
 
+  dead_ends.add((start, hops_left))
   none
 }

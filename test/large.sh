@@ -1,0 +1,29 @@
+#!/bin/sh
+# Runs large networks through the built program, $PROGRAM. It runs in an empty folder.
+set -eu
+
+# In a ring of 2,000 libraries with 100 titles each, every library asks for a book that's three
+# hops away, and for one that's four.
+awk 'BEGIN {
+  n = 2000
+  for (i = 0; i < n; i++) print "library L" i
+  for (i = 0; i < n; i++) print "link L" i ", L" (i + 1) % n
+  for (i = 0; i < n; i++) for (k = 0; k < 100; k++) print "add L" i ": Book " i "-" k
+  for (i = 0; i < n; i++) for (d = 3; d <= 4; d++) print "find L" i ": Book " (i + d) % n "-7"
+}' | "$PROGRAM" --bits 512 > out
+grep -qxF '4,000 requests: 2000 found, 0 gave up, 2000 out of leads.' out
+
+# The most leads that a search can meet: 150 libraries that are all neighbors, with full hints.
+awk 'BEGIN {
+  n = 150
+  for (i = 0; i < n; i++) print "library L" i "\nadd L" i ": Kim"
+  for (i = 0; i < n; i++) for (j = 0; j < i; j++) print "link L" i ", L" j
+  for (i = 0; i < 10; i++) print "find L" i ": Emma"
+}' | "$PROGRAM" --bits 1 --budget 149 > out
+grep -qxF '10 requests: 0 found, 0 gave up, 10 out of leads.' out
+grep -qxF '1,490 visits, 1,490 wasted.' out
+
+# The largest values that the options allow.
+printf 'library A\nlibrary B\nlink A, B\nadd B: Emma\nfind A: Emma\n' |
+  "$PROGRAM" --bits 1048576 --hashes 32 --budget 72057594037927936 > out
+grep -qF 'Found at B, 1 hop away.' out
