@@ -66,8 +66,9 @@ pub fn Report.add_offline_request(edit self, home: Name, title: Str) {
 // Adds the totals, and how full the network's hints are, and returns the whole report.
 pub fn Report.finish(edit self, network: Network) -> Text {
   requests = @found + @gave_up + @out_of_leads + @not_searched
-  var outcomes = "{@found} found, {@gave_up} gave up, {@out_of_leads} out of leads"
-  if @not_searched > 0 { outcomes += ", {@not_searched} not searched" }
+  var outcomes = "{@found.with_commas()} found, {@gave_up.with_commas()} gave up, "
+    + "{@out_of_leads.with_commas()} out of leads"
+  if @not_searched > 0 { outcomes += ", {@not_searched.with_commas()} not searched" }
   @add_line("{requests.with_noun("request")}: {outcomes}.")
   @add_line("{visit_counts(@visits, @wasted, @unanswered)}.")
   @add_line(

@@ -11,7 +11,7 @@ awk 'BEGIN {
   for (i = 0; i < n; i++) for (k = 0; k < 100; k++) print "add L" i ": Book " i "-" k
   for (i = 0; i < n; i++) for (d = 3; d <= 4; d++) print "find L" i ": Book " (i + d) % n "-7"
 }' | "$PROGRAM" --bits 512 > out
-grep -qxF '4,000 requests: 2000 found, 0 gave up, 2000 out of leads.' out
+grep -qxF '4,000 requests: 2,000 found, 0 gave up, 2,000 out of leads.' out
 
 # The most leads that a search can meet: 150 libraries that are all neighbors, with full hints.
 awk 'BEGIN {
