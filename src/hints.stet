@@ -37,6 +37,13 @@ pub fn Hints.pass_on(edit self, heard: Hints) {
   @three_hops.add_all(heard.two_hops)
 }
 
+pub spec fn Hints.passes_on(self, heard: Hints) -> Bool {
+  every bit: Int {
+    (not heard.one_hop.has(bit) or @two_hops.has(bit))
+      and (not heard.two_hops.has(bit) or @three_hops.has(bit))
+  }
+}
+
 // Returns the least distance at which a title with this pattern may be held.
 pub fn Hints.nearest(self, pattern: [Size]) -> Hops? {
   claim if result is some(hops) { bloom.matches(@layer(hops), pattern) }

@@ -58,8 +58,19 @@ pub fn Neighbors.revise(edit self, catalog_filter: BitSet) {
 
 // A neighbor's own hints are left out, since they could only lead a search back to it.
 fn Neighbors.hints_for(self, recipient: Str, catalog_filter: BitSet) -> Hints {
+  // Nothing that the library holds or has heard of within two hops is left out.
+  claim identical(result.one_hop, catalog_filter)
+  claim every name, neighbor in @by_name {
+    name == recipient or result.passes_on(neighbor.heard.hints)
+  }
+
   var merged = Hints { one_hop: catalog_filter }
   for name, neighbor in @by_name {
+    invariant identical(merged.one_hop, catalog_filter)
+    invariant every done, earlier in @by_name {
+      _rest.has(done) or done == recipient or merged.passes_on(earlier.heard.hints)
+    }
+
     if name != recipient { merged.pass_on(neighbor.heard.hints) }
   }
 
