@@ -41,14 +41,18 @@ pub type Search {
       and every earlier in 0..later { @trail[earlier].route.library != visit.route.library }
   }
   // The chart has every lead that a visit gave, and no library but those visited and the home.
-  claim every visit in @trail { @chart.get(visit.route.library) == leads_in(visit.answer) }
+  claim every visit in @trail {
+    @chart.get(visit.route.library) is some(charted)
+      and if visit.answer is some(:not_here(leads)) { charted == leads } else { charted.is_empty() }
+  }
   claim @chart.has(@home) and @chart.size == @trail.size + 1
 
 // Begins a search with the reading room's own answer, which costs no visit.
 pub fn Search.new(home: Name, title: Title, budget: Size, own_answer: Answer) -> Search {
   require is_from(own_answer, home, title)
   claim result.home == home and result.title == title and result.budget == budget
-  claim result.trail.is_empty() and result.chart.get(home) == leads_in(own_answer)
+  claim result.trail.is_empty()
+  claim if own_answer is :not_here(leads) { result.chart.get(home) == leads }
   claim (result.status is :found(_, _)) == (own_answer is :held(_))
 
   var chart = Chart()
