@@ -40,6 +40,21 @@ test "a silent library is asked three times, which is one visit" {
   expect ashford.collect(id) is some(ended) and ended.trail.size == 1
 }
 
+test "each visit gets all its tries" {
+  var (ashford, _) = two_libraries()
+  var cray = library_beside("Cray", "Ashford")
+  cray.add_title(Title("Emma"))
+  ashford.add_neighbor("Cray")
+  _ = ashford.receive(cray.share_hints()[0])
+
+  (id, _) = ashford.begin_search(Title("Emma"), 5)
+  for name in ["Brill", "Brill", "Cray", "Cray", "Cray"] {
+    expect sent(ashford.time_out(id)).recipient() == name
+  }
+
+  expect ashford.time_out(id) is none
+}
+
 test "an answer counts only for the search that asked" {
   var (ashford, brill) = two_libraries()
   (first, question) = ashford.begin_search(Title("Emma"), 5)

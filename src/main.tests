@@ -44,6 +44,13 @@ test "a new book isn't found until hints resume" with scenarios {
   })
 }
 
+test "hints spread before they're paused" with scenarios {
+  with_tool(() => {
+    expect outcomes("add B: Emma\npause hints\nremove B: Emma\nfind A: Emma")
+      == ["Out of leads. 1 visit, 1 wasted."]
+  })
+}
+
 test "hints spread before a library goes offline" with scenarios {
   with_tool(() => {
     expect outcomes("add B: Emma\noffline B\nfind A: Emma\nfind B: Emma")

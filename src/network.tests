@@ -56,6 +56,15 @@ test "a library that was offline catches up" {
   expect network.trail_to_emma() == "BC found by ABC"
 }
 
+test "a library announces what it shelved while it was offline" {
+  var network = network_of("AB")
+  network.take_offline("B")
+  network.add_title("B", Title("Emma"))
+  expect network.trail_to_emma() == " out of leads"
+  network.bring_online("B")
+  expect network.trail_to_emma() == "B found by AB"
+}
+
 test "a removed title's hints die out in a loop, however many messages are lost" {
   var network = network_of("AB BC CA", each(0, 50, 95))
   network.add_title("C", Title("Emma"))
