@@ -19,3 +19,17 @@
    messages, it finds the nearest copy within three hops of online libraries, however many false
    leads it meets.
 6. Late, repeated or lost messages never leave a library with old hints once an exchange is over.
+
+## Other rules
+- "Nearest" is counted from the reading room: the hops so far plus the hops that the hint promises.
+  In a tie, the link that was declared first wins.
+- A question is sent three times before its library counts as not answering, and that's one visit.
+  A search can't tell an offline library from lost messages, and doesn't route through either.
+- Hints are sent until they arrive, so `--loss` affects searches but leaves no hint out of date.
+- A catalog has titles and not copies. Adding a title twice changes nothing, and one `remove` takes
+  it away. Removing a title that isn't held is a mistake in the script.
+- Repeating a `link`, `offline`, `online`, `pause hints` or `resume hints` changes nothing.
+- Library names have to be spelled as they were declared, in the same case.
+- An offline library's catalog can still change. A request there is reported as not searched.
+- A script with a mistake prints no report, only the first mistake and its line.
+- Control characters in names and titles are printed as U+FFFD.
