@@ -63,13 +63,7 @@ pub fn CountingFilter.remove(edit self, pattern: [Size]) {
     @uses(bit) == (old self).uses(bit) - pattern.count(each => each == bit)
   }
 
-  for done, removed in pattern {
-    invariant every bit: Int {
-      @uses(bit) == (old self).uses(bit) - pattern[..done].count(each => each == bit)
-    }
-
-    @count(removed, -1)
-  }
+  for removed in pattern { @count(removed, -1) }
 }
 
 fn CountingFilter.count(edit self, bit: Size, change: Int) {

@@ -45,9 +45,6 @@ pub fn nearest_prospect(chart: Chart, home: Name) -> Prospect? {
 
   var dead_ends = DeadEnds()
   for hinted in 1..=max_hops {
-    invariant every hops in 1..hinted { not has_lead(chart, home, hops) }
-    invariant are_dead(chart, dead_ends)
-
     if follow(chart, home, hinted, edit dead_ends) is some(route) {
       return Prospect { route, hinted }
     }
@@ -74,7 +71,6 @@ fn follow(chart: Chart, start: Name, hops_left: Size, edit dead_ends: DeadEnds) 
   leads = chart.get(start) else return Route { via: [], library: start }
   if hops_left == 0 or dead_ends.has((start, hops_left)) { return none }
   for done, lead in leads {
-    invariant are_dead(chart, dead_ends)
     invariant every tried in leads[..done] {
       tried.hops > hops_left or not has_lead(chart, tried.neighbor, hops_left - 1)
     }

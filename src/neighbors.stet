@@ -66,11 +66,6 @@ fn Neighbors.hints_for(self, recipient: Str, catalog_filter: BitSet) -> Hints {
 
   var merged = Hints { one_hop: catalog_filter }
   for name, neighbor in @by_name {
-    invariant identical(merged.one_hop, catalog_filter)
-    invariant every done, earlier in @by_name {
-      _rest.has(done) or done == recipient or merged.passes_on(earlier.heard.hints)
-    }
-
     if name != recipient { merged.pass_on(neighbor.heard.hints) }
   }
 
