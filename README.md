@@ -49,7 +49,8 @@ A search ends in one of three ways:
 
 The last line says how full the filters are. Fuller ones give more false leads, and need more
 `--bits`. The exit code is 0 whether or not books are found, 1 for a mistake in the script, 2 for a
-bad option or unreadable input, and 3 if the output couldn't be written.
+bad option or unreadable input, and 3 if the output couldn't be written. If its reader stops early, as
+`head` does, it ends quietly with 141.
 
 ## What's proved
 - A search only ends as found with a confirmation of that title from the library at the end of its

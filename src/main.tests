@@ -74,6 +74,57 @@ test "a search whose messages are lost says that its visit went unanswered" with
   })
 }
 
+test "the default budget is ten visits" with scenarios {
+  // With one bit, each of the eleven neighbors that has a book is a lead.
+  var lines = ""
+  for number in 1..=11 {
+    lines += "library N{number}\nlink A, N{number}\nadd N{number}: Kim\n"
+  }
+
+  with_tool(() => {
+    expect outcomes(lines + "find A: Emma", "--bits 1")
+      == ["Gave up: the budget is spent, with a lead still untried. 10 visits, 10 wasted."]
+  })
+}
+
+test "--hashes sets how many bits stand for a title" with scenarios {
+  // One of the two hints has the title, so each of its bits is 0.1% of the 1,000 in all.
+  (option, percent) = each(("--hashes 1", "0.1"), ("--hashes 7", "0.7"), ("", "0.3"))
+  with_tool(() => {
+    expect run_command("--bits 500 {option}", input: two_libraries + "add B: Emma").stdout
+      .ends_with(
+        "Hints of 500 bits are {percent}% full at one hop, 0.0% at two and 0.0% at three.\n"
+      )
+  })
+}
+
+test "by default a filter has 8,192 bits, and no message is lost" with scenarios {
+  with_tool(() => {
+    lines = two_libraries + "add B: Emma\n" + "find A: Emma\n".repeat(100)
+    expect run_command("", input: lines).stdout
+      .contains("100 visits, 0 wasted.\nHints of 8,192 bits are")
+  })
+}
+
+test "--seed chooses which messages are lost, and is 1 by default" with scenarios {
+  with_tool(() => {
+    lines = "add B: Emma\n" + "find A: Emma\n".repeat(40)
+    first = outcomes(lines, "--loss 50 --seed 1")
+    expect outcomes(lines, "--loss 50") == first
+    expect outcomes(lines, "--loss 50 --seed 2") != first
+  })
+}
+
+test "--loss is the percentage of messages that are lost" with scenarios {
+  // A try needs a question and an answer to arrive, so (1 - (1 - loss)^2)^3 of the visits go
+  // unanswered: 13.3% and 59.3%. Each range is four standard deviations either way.
+  (loss, least, most) = each((30, 90, 176), (60, 530, 655))
+  with_tool(() => {
+    ends = outcomes("add B: Emma\n" + "find A: Emma\n".repeat(1000), "--loss {loss}")
+    expect least <= ends.count(line => line.contains("unanswered")) <= most
+  })
+}
+
 test "a mistake is reported with its line, and no report is printed" with scenarios {
   (line, message) = each(
     ("library A", "\"A\" is declared twice"),

@@ -74,6 +74,29 @@ test "a removed title's hints die out in a loop, however many messages are lost"
   expect network.trail_to_emma() == " out of leads"
 }
 
+test "each hop loses the given percentage of messages" {
+  // Of 20,000 messages, these should cross one hop and two. Each may be off by four standard
+  // deviations, which is too little to hide one percent more or less.
+  (loss, one_hop, two_hops, margin) = each(
+    (0, 20_000, 20_000, 0),
+    (1, 19_800, 19_602, 80),
+    (10, 18_000, 16_200, 220),
+    (99, 200, 2, 56),
+  )
+  var network = network_of("AB BC", loss), crossed_one = 0, crossed_two = 0
+  question = Envelope { stops: ["A", "B", "C"], message: :question(SearchId(0), Title("Emma")) }
+  for _ in 0..20_000 {
+    network.send(question)
+    if network.in_flight.is_empty() { continue }
+    crossed_one += 1
+    network.deliver_one()
+    crossed_two += network.in_flight.size
+    network.in_flight.clear()
+  }
+
+  expect (crossed_one - one_hop).abs() <= margin and (crossed_two - two_hops).abs() <= margin
+}
+
 // A plain model of the county, which sees every catalog and has no filters or messages.
 type County {
   links: Set<(Text, Text)> = Set(),

@@ -13,3 +13,26 @@ echo 'find A: Emma' | "$PROGRAM" > out 2> err || code=$?
 test "$code" = 1
 test ! -s out
 grep -qF 'line 1' err
+
+# Output that can't be written exits with 3.
+code=0
+"$PROGRAM" script >&- 2> err || code=$?
+test "$code" = 3
+grep -qF 'the output is incomplete' err
+
+if test -c /dev/full; then
+  code=0
+  "$PROGRAM" script > /dev/full 2> err || code=$?
+  test "$code" = 3
+  grep -qF 'the output is incomplete' err
+fi
+
+# A reader that stops early ends it quietly with 141. This report is too long for a pipe to hold.
+awk 'BEGIN { for (i = 0; i < 30000; i++) print "find A: Emma" }' >> script
+{
+  code=0
+  "$PROGRAM" script 2> err || code=$?
+  echo "$code" > code
+} | head -n 1 > /dev/null
+test "$(cat code)" = 141
+test ! -s err
