@@ -51,6 +51,21 @@ test "hints spread before they're paused" with scenarios {
   })
 }
 
+test "a second pause leaves hints paused" with scenarios {
+  with_tool(() => {
+    expect outcomes("pause hints\npause hints\nadd B: Emma\nfind A: Emma")
+      == ["Out of leads. 0 visits, 0 wasted."]
+  })
+}
+
+test "an offline library's catalog can still change" with scenarios {
+  with_tool(() => {
+    lines = "add B: Kim\noffline B\nadd B: Emma\nremove B: Kim\nonline B\nfind A: Emma\nfind A: Kim"
+    expect outcomes(lines)
+      == ["Found at B, 1 hop away. 1 visit, 0 wasted.", "Out of leads. 0 visits, 0 wasted."]
+  })
+}
+
 test "hints spread before a library goes offline" with scenarios {
   with_tool(() => {
     expect outcomes("add B: Emma\noffline B\nfind A: Emma\nfind B: Emma")

@@ -1,0 +1,277 @@
+// These tests compare a session's whole report with a plain model's, on drawn scripts. The model
+// follows README.md and NOTES.md. It has no messages, editions or counting filters, and it really
+// does spread hints after each line. All that it shares with the program is a title's bits.
+import random
+import ./bloom { Shape }
+
+// The bits at one, two and three hops.
+type Layers = [Set<Int>; 3]
+
+type Model {
+  shape: Shape,
+  budget: Int,
+  // Each link is here in both directions, in the order declared, with what its first library last
+  // heard from its second.
+  heard: Map<(Text, Text), Layers> = Map(),
+  holdings: Set<(Text, Text)> = Set(),
+  closed: Set<Text> = Set(),
+  is_paused: Bool = false,
+  lines: List<Text> = [],
+  outcomes: List<Text> = [],
+  visits: Int = 0,
+  wasted: Int = 0,
+  unanswered: Int = 0,
+}
+
+fn no_layers() -> Layers { [Set(), Set(), Set()] }
+
+fn Model.run(edit self, statement: Statement) {
+  match statement {
+    :library(_) => {}
+    :link(first, second) => for pair in [(first, second), (second, first)] {
+      if not @heard.has(pair) { @heard[pair] = no_layers() }
+    }
+    :add(name, title) => @holdings.add((name, title.lower_ascii()))
+    :remove(name, title) => @holdings.swap_remove((name, title.lower_ascii()))
+    :find(name, title) => @find(name, title)
+    :offline(name) => @closed.add(name)
+    :online(name) => @closed.swap_remove(name)
+    :budget(visits) => @budget = visits
+    :pause_hints => @is_paused = true
+    :resume_hints => @is_paused = false
+  }
+
+  if not @is_paused { @spread_hints() }
+}
+
+// Each layer is made from the one before it, so one pass for each is enough.
+fn Model.spread_hints(edit self) {
+  for layer in 0..3 {
+    for (hearer, giver) in @heard.keys() {
+      if @closed.has(hearer) or @closed.has(giver) { continue }
+      var bits = Set<Int>()
+      if layer == 0 {
+        for (holder, book) in @holdings {
+          if holder == giver { bits.add_all(@bits_of(book)) }
+        }
+      } else {
+        for (near, far), layers in @heard {
+          if near == giver and far != hearer { bits.add_all(layers[layer - 1]) }
+        }
+      }
+
+      @heard[(hearer, giver)][layer] = bits
+    }
+  }
+}
+
+fn Model.bits_of(self, book: Str) -> Set<Int> {
+  Set.of(@shape.pattern(Title(book)).map(bit => Int(bit)))
+}
+
+// Returns every way to go on from `walk` to an unvisited library, through libraries that answered,
+// along hints that put the book no more than `hinted` hops from the walk's start.
+fn Model.ways_on(
+  self,
+  walk: List<Text>,
+  book: Str,
+  hinted: Int,
+  visited: [Text],
+) -> List<List<Text>> {
+  here = walk[walk.size - 1]
+  if not visited.has(here) { return [walk] }
+  if @closed.has(here) { return [] }
+
+  hops_left = hinted - (walk.size - 1)
+  var ways = List<List<Text>>()
+  for (near, far), layers in @heard {
+    if near == here and layers[..hops_left].any(bits => bits.has_all(@bits_of(book))) {
+      ways.append(@ways_on(walk + [far], book, hinted, visited))
+    }
+  }
+
+  ways
+}
+
+data Call { stops: List<Text>, hinted: Int }
+
+fn Call.library(self) -> Text { @stops[@stops.size - 1] }
+
+fn Model.next_call(self, home: Text, book: Str, calls: [Call]) -> Call? {
+  visited = calls.map(call => call.library()) + [home]
+  for hinted in 1..=3 {
+    if @ways_on([home], book, hinted, visited).first() is some(stops) {
+      return Call { stops, hinted }
+    }
+  }
+
+  none
+}
+
+fn Model.find(edit self, home: Text, title: Text) {
+  @lines.push("{home} asks for \"{title}\"")
+  if @closed.has(home) {
+    @outcomes.push("not searched")
+    @lines.append(["Not searched: {home} is offline.", ""])
+    return
+  }
+
+  book = title.lower_ascii()
+  var calls = List<Call>(), to_holder = List<Text>()
+  if @holdings.has((home, book)) { to_holder = [home] }
+  while to_holder.is_empty() and calls.size < @budget {
+    call = @next_call(home, book, calls) else break
+    if not @closed.has(call.library()) and @holdings.has((call.library(), book)) {
+      to_holder = call.stops
+    }
+
+    calls.push(call)
+  }
+
+  @print_trail(calls, to_holder)
+  (outcome, sentence) = match to_holder.size {
+    0 if @next_call(home, book, calls) is none => ("out of leads", "Out of leads.")
+    0 => ("gave up", "Gave up: the budget is spent, with a lead still untried.")
+    1 => ("found", "Found at {home}, on its own shelves.")
+    else => {
+      hops = to_holder.size - 1
+      ("found", "Found at {to_holder[hops]}, {hops.with_noun("hop")} away.")
+    }
+  }
+
+  wasted = calls.count(call => not to_holder.has(call.library()))
+  unanswered = calls.count(call => @closed.has(call.library()))
+  @outcomes.push(outcome)
+  @lines.append(["{sentence} {tally(calls.size, wasted, unanswered)}", ""])
+  @visits += calls.size
+  @wasted += wasted
+  @unanswered += unanswered
+}
+
+fn Model.print_trail(edit self, calls: [Call], to_holder: [Text]) {
+  var standing = List<Text>()
+  for index, call in calls {
+    // The search backs out a stop at a time, until it's on the way to the next library.
+    stood_at = standing.size
+    while not call.stops.starts_with(standing) { _ = standing.pop() }
+    if standing.size < stood_at { @lines.push("back to {standing[standing.size - 1]}") }
+    standing = call.stops
+
+    answer = if @closed.has(call.library()) {
+      "no answer"
+    } else if to_holder.last() == call.library() {
+      "has it"
+    } else {
+      "not here"
+    }
+
+    mark = if to_holder.has(call.library()) { "" } else { " wasted" }
+    way = call.stops.join(" > ")
+    @lines.push("{index + 1} {way} hinted at {call.hinted.with_noun("hop")} {answer}{mark}")
+  }
+}
+
+fn tally(visits: Int, wasted: Int, unanswered: Int) -> Text {
+  silent = if unanswered > 0 { " ({unanswered} unanswered)" } else { "" }
+  "{visits.with_noun("visit")}, {wasted} wasted{silent}."
+}
+
+fn Model.percent_full(self, layer: Int) -> Text {
+  if @heard.is_empty() { return "0.0" }
+  set = @heard.values().sum(layers => layers[layer].size)
+  (100.0 * F64(set) / F64(@heard.size * @shape.bits)).to_fixed(1)
+}
+
+fn Model.report(self) -> List<Text> {
+  var kinds: List<Text> = ["found", "gave up", "out of leads"]
+  if @outcomes.has("not searched") { kinds.push("not searched") }
+  counts = kinds.map(kind => "{@outcomes.count(outcome => outcome == kind)} {kind}")
+  @lines + [
+    "{@outcomes.size.with_noun("request")}: {counts.join(", ")}.",
+    tally(@visits, @wasted, @unanswered),
+    "Hints of {@shape.bits.with_noun("bit")} are {@percent_full(0)}% full at one hop, "
+      + "{@percent_full(1)}% at two and {@percent_full(2)}% at three.",
+  ]
+}
+
+const villages: List<Text> = ["A", "B", "C", "D", "E", "F", "Great G", "H"]
+const books: List<Text> = ["Emma", "EMMA", "Kim", "Walden", "2001: A Space Odyssey", "Ivanhoe"]
+
+// Filters this small give false leads all the time.
+data SmallShape { bits: Int, hashes: Int } where 1 <= bits <= 40 and 1 <= hashes <= 3
+
+fn pick<T: Copy>(edit rng: random.Rng, choices: [T]) -> T { choices[rng.below(choices.size)] }
+
+// Draws a script with no mistakes. Any line that may be repeated often is.
+fn draw_script(seed: Int) -> List<Statement> {
+  var rng = random.new(seed), statements = List<Statement>()
+  var names: List<Text> = [], held = Set<(Text, Text)>(), closed = Set<Text>()
+  for _ in 0..120 {
+    if names.size < 2 or (names.size < villages.size and rng.below(4) == 0) {
+      statements.push(:library(villages[names.size]))
+      names.push(villages[names.size])
+      continue
+    }
+
+    name = pick(edit rng, names)
+    other = pick(edit rng, names)
+    title = pick(edit rng, books)
+    match rng.below(24) {
+      0..=2 => if name != other { statements.push(:link(name, other)) }
+      3..=5 => {
+        held.add((name, title.lower_ascii()))
+        statements.push(:add(name, title))
+      }
+      6..=7 => if not held.is_empty() {
+        (holder, book) = pick(edit rng, held.keys())
+        held.swap_remove((holder, book))
+        statements.push(:remove(holder, book))
+      }
+      8..=9 => {
+        closed.add(name)
+        statements.push(:offline(name))
+      }
+      10..=11 => {
+        returning = pick(edit rng, closed.keys() + [name])
+        closed.swap_remove(returning)
+        statements.push(:online(returning))
+      }
+      12 => statements.push(:budget(rng.below(8)))
+      13..=14 => statements.push(:pause_hints)
+      15..=16 => statements.push(:resume_hints)
+      else => statements.push(:find(name, title))
+    }
+  }
+
+  statements
+}
+
+fn line_of(statement: Statement) -> Text {
+  match statement {
+    :library(name) => "library {name}"
+    :link(first, second) => "link {first}, {second}"
+    :add(name, title) => "add {name}: {title}"
+    :remove(name, title) => "remove {name}: {title}"
+    :find(name, title) => "find {name}: {title}"
+    :offline(name) => "offline {name}"
+    :online(name) => "online {name}"
+    :budget(visits) => "budget {visits}"
+    :pause_hints => "pause hints"
+    :resume_hints => "resume hints"
+  }
+}
+
+test "a script's report is what it would be if hints spread after each line" (
+  small: SmallShape,
+  seed: u32,
+) {
+  shape = Shape { bits: small.bits, hashes: small.hashes }
+  var session = Session(Network(shape, 0, seed), 5), model = Model { shape, budget: 5 }
+  for statement in draw_script(seed) {
+    session.run_line(line_of(statement))
+    model.run(statement)
+  }
+
+  // The model doesn't line up its columns.
+  expect session.finish().lines().map(line => line.words().list().join(" ")) == model.report()
+}
