@@ -26,6 +26,8 @@
 - A question is sent three times before its library counts as not answering, and that's one visit.
   A search can't tell an offline library from lost messages, and doesn't route through either.
 - Hints are sent until they arrive, so `--loss` affects searches but leaves no hint out of date.
+- Which of a search's messages are lost depends on `--seed` and the searches before it, and not on
+  how many hints were sent.
 - A catalog has titles and not copies. Adding a title twice changes nothing, and one `remove` takes
   it away. Removing a title that isn't held is a mistake in the script.
 - Repeating a `link`, `offline`, `online`, `pause hints` or `resume hints` changes nothing.

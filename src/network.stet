@@ -18,10 +18,13 @@ pub type Network {
   in_flight: List<Envelope> = [],
   loss: LossPercent,
   rng: random.Rng,
+  // Questions and answers are lost by draws of their own. Otherwise a search's luck would depend on
+  // how many hints had been sent, and so on when they were exchanged, or on a repeated line.
+  search_rng: random.Rng,
 }
 
 pub fn Network.new(shape: Shape, loss: LossPercent, seed: Int) -> Network {
-  Network { shape, loss, rng: random.new(seed) }
+  Network { shape, loss, rng: random.new(~seed), search_rng: random.new(seed) }
 }
 
 pub fn Network.add_library(edit self, name: Name) {
@@ -98,7 +101,12 @@ fn Network.send(edit self, take outgoing: Envelope?) {
     panic("a library only sends to its neighbors")
   }
 
-  if @rng.below(100) >= @loss { @in_flight.push(envelope) }
+  draw = match envelope.message {
+    :hints(_) | :got_hints(_) => @rng.below(100)
+    :question(_, _) | :answer(_, _) => @search_rng.below(100)
+  }
+
+  if draw >= @loss { @in_flight.push(envelope) }
 }
 
 fn Network.deliver_all(edit self) {

@@ -275,3 +275,48 @@ test "a script's report is what it would be if hints spread after each line" (
   // The model doesn't line up its columns.
   expect session.finish().lines().map(line => line.words().list().join(" ")) == model.report()
 }
+
+fn report_with_loss(statements: [Statement], seed: Int, is_eager: Bool) -> Text {
+  var session = Session(Network(Shape { bits: 16, hashes: 2 }, 40, seed), 5)
+  for statement in statements {
+    session.run_line(line_of(statement))
+    if is_eager { session.catch_up() }
+  }
+
+  session.finish()
+}
+
+fn expect_same_when_eager(seed: Int) {
+  statements = draw_script(seed)
+  expect report_with_loss(statements, seed, false) == report_with_loss(statements, seed, true)
+}
+
+fn expect_same_with_repeats(seed: Int) {
+  statements = draw_script(seed)
+
+  // A repeat follows the next request, since that's where the next exchange is over.
+  var repeated = List<Statement>(), last_change: Statement? = none
+  for statement in statements {
+    repeated.push(statement)
+    match statement {
+      :library(_) | :remove(_, _) => last_change = none
+      :find(_, _) => if last_change is some(change) { repeated.push(change) }
+      else => last_change = statement
+    }
+  }
+
+  expect report_with_loss(repeated, seed, false) == report_with_loss(statements, seed, false)
+}
+
+test "with lost messages too, putting exchanges off changes no report" (seed: u32) {
+  expect_same_when_eager(seed)
+}
+
+test "with lost messages too, repeating a line changes nothing" (seed: u32) {
+  expect_same_with_repeats(seed)
+}
+
+test "two scripts in which the hints that were sent once changed a search's luck" {
+  expect_same_when_eager(0)
+  expect_same_with_repeats(7)
+}
