@@ -9,7 +9,29 @@ pub type Chart = Map<Name, List<Lead>>
 // The way to a library. `via` starts at the reading room, and has an entry for each hop.
 pub data Route { via: List<Name>, library: Name }
 
-pub fn Route.stops(self) -> List<Name> { @via + [@library] }
+pub fn Route.stops(self) -> List<Name> {
+  claim result.size == @via.size + 1 and every hop, name in result { name == @stop(hop) }
+
+  @via + [@library]
+}
+
+// The library that a route has come to after this many hops.
+pub spec fn Route.stop(self, hops: Int) -> Name { @via.get(hops) else @library }
+
+// Whether a route begins at `start`, and each of its hops is a lead that the library before it
+// gave, which promises the title no more than `hinted` hops from the start.
+pub spec fn Route.follows_leads(self, chart: Chart, start: Name, hinted: Int) -> Bool {
+  @stop(0) == start
+    and @via.size <= hinted
+    and every hop in 0..@via.size { points_to(chart, @stop(hop), @stop(hop + 1), hinted - hop) }
+}
+
+// Whether `giver` gave a lead to `neighbor`, which promises the title within the hops that are
+// left.
+pub spec fn points_to(chart: Chart, giver: Name, neighbor: Name, hops_left: Int) -> Bool {
+  chart.get(giver) is some(leads)
+    and any lead in leads { lead.neighbor == neighbor and lead.hops <= hops_left }
+}
 
 // A library to visit, because the hints along its route put the title `hinted` hops from the
 // reading room.
@@ -43,6 +65,8 @@ pub fn nearest_prospect(chart: Chart, home: Name) -> Prospect? {
       and every hops in 1..prospect.hinted { not has_lead(chart, home, hops) }
   }
 
+  claim if result is some(prospect) { prospect.route.follows_leads(chart, home, prospect.hinted) }
+
   var dead_ends = DeadEnds()
   for hinted in 1..=max_hops {
     if follow(chart, home, hinted, edit dead_ends) is some(route) {
@@ -66,6 +90,7 @@ fn follow(chart: Chart, start: Name, hops_left: Size, edit dead_ends: DeadEnds) 
   decreases hops_left
   claim (result is not none) == has_lead(chart, start, hops_left)
   claim if result is some(route) { not chart.has(route.library) and route.via.size <= hops_left }
+  claim if result is some(route) { route.follows_leads(chart, start, hops_left) }
   claim are_dead(chart, dead_ends)
 
   leads = chart.get(start) else return Route { via: [], library: start }

@@ -46,6 +46,24 @@ pub type Search {
       and if visit.answer is some(:not_here(leads)) { charted == leads } else { charted.is_empty() }
   }
   claim @chart.has(@home) and @chart.size == @trail.size + 1
+  // Every route starts at the reading room and goes along the leads that were given, within the
+  // hops that it was hinted at.
+  claim every visit in @trail { visit.route.follows_leads(@chart, @home, visit.hinted) }
+  claim if @status is :asking(prospect) {
+    prospect.route.follows_leads(@chart, @home, prospect.hinted)
+  }
+  // A find is the reading room's own, or else it's the last visit's route and answer.
+  claim if @status is :found(route, confirmation) {
+    if @trail.last() is some(visit) {
+      visit.route == route and visit.answer is some(:held(given)) and given == confirmation
+    } else {
+      route.via.is_empty() and route.library == @home
+    }
+  }
+  // A search ends as found at the first library that has the title.
+  claim every index, visit in @trail {
+    if visit.answer is some(:held(_)) { index == @trail.size - 1 and @status is :found(_, _) }
+  }
 
 // Begins a search with the reading room's own answer, which costs no visit.
 pub fn Search.new(home: Name, title: Title, budget: Size, own_answer: Answer) -> Search {
@@ -80,6 +98,11 @@ pub fn Search.end_visit(edit self, library: Name, answer: Answer?) -> Bool {
       and (@status is :found(_, _)) == (answer is some(:held(_)))
   } else {
     identical(self, old self)
+  }
+
+  // The trail records the visit that was under way, and its earlier visits stay as they were.
+  claim if result and old @status is :asking(prospect) {
+    @trail == old @trail + [Visit { route: prospect.route, hinted: prospect.hinted, answer }]
   }
 
   :asking(Prospect { route, hinted }) = @status else return false
