@@ -48,6 +48,35 @@ pub spec fn has_lead(chart: Chart, start: Name, hops_left: Int) -> Bool {
   }
 }
 
+// A route along the leads to an unvisited library is a lead that's left. This ties `has_lead` to
+// routes, so that it can't overlook one.
+pub proof fn route_is_a_lead(chart: Chart, start: Name, route: Route, hinted: Int) {
+  require route.follows_leads(chart, start, hinted), not chart.has(route.library)
+  decreases route.via.size
+  claim has_lead(chart, start, hinted)
+
+  if route.via.size > 0 {
+    route_is_a_lead(chart, route.stop(1), Route { ..route, via: route.via[1..] }, hinted - 1)
+  }
+}
+
+// A visit can only bring leads that carry on from the one that it followed.
+pub proof fn charting_adds_no_lead(before: Chart, after: Chart, start: Name, hops_left: Int) {
+  require every name, leads in before { after.get(name) == leads }
+  decreases max(hops_left, 0)
+  claim if has_lead(after, start, hops_left) { has_lead(before, start, hops_left) }
+
+  if hops_left > 0 and before.get(start) is some(leads) {
+    prove every lead in leads {
+      if has_lead(after, lead.neighbor, hops_left - 1) {
+        has_lead(before, lead.neighbor, hops_left - 1)
+      }
+    } by {
+      charting_adds_no_lead(before, after, lead.neighbor, hops_left - 1)
+    }
+  }
+}
+
 // Returns the unvisited library on the nearest promising lead.
 //
 // This starts from the reading room each time, which is how a search backs out of a false lead. It

@@ -2,7 +2,9 @@
 // a time, so a lost message can neither lose the search nor make a second copy of its budget.
 import ./bloom { Title }
 import ./catalog { Confirmation }
-import ./chart { Chart, Prospect, Route, has_lead, nearest_prospect }
+import ./chart {
+  Chart, Prospect, Route, charting_adds_no_lead, has_lead, nearest_prospect, route_is_a_lead,
+}
 import ./hints { Hops }
 import ./neighbors { Lead, Name }
 
@@ -51,6 +53,22 @@ pub type Search {
   claim every visit in @trail { visit.route.follows_leads(@chart, @home, visit.hinted) }
   claim if @status is :asking(prospect) {
     prospect.route.follows_leads(@chart, @home, prospect.hinted)
+  }
+  // The nearest hint comes first.
+  claim if @status is :asking(prospect) {
+    every hops in 1..prospect.hinted { not has_lead(@chart, @home, hops) }
+  }
+  // None of the leads that were given would have come to the holder in fewer hops.
+  claim if @status is :found(route, _) {
+    every other: Route, hops: Hops {
+      if other.library == route.library and other.follows_leads(@chart, @home, hops) {
+        route.via.size <= hops
+      }
+    }
+  }
+  // No lead is left that's nearer than the holder.
+  claim if @status is :found(route, _) {
+    every hops in 1..route.via.size { not has_lead(@chart, @home, hops) }
   }
   // A find is the reading room's own, or else it's the last visit's route and answer.
   claim if @status is :found(route, confirmation) {
@@ -108,8 +126,24 @@ pub fn Search.end_visit(edit self, library: Name, answer: Answer?) -> Bool {
   :asking(Prospect { route, hinted }) = @status else return false
   if route.library != library or not is_from(answer, library, @title) { return false }
 
+  spec before = @chart
   @trail.push(Visit { route, hinted, answer })
   @chart[library] = leads_in(answer)
+  prove every hops in 1..hinted { not has_lead(@chart, @home, hops) } by {
+    charting_adds_no_lead(before, @chart, @home, hops)
+  }
+
+  prove every other: Route, hops: Hops {
+    if answer is some(:held(_))
+        and other.library == library
+        and other.follows_leads(@chart, @home, hops) {
+      hinted <= hops
+    }
+  } by {
+    prove other.follows_leads(before, @home, hops)
+    route_is_a_lead(before, @home, other, hops)
+  }
+
   @status = if answer is some(:held(confirmation)) {
     :found(route, confirmation)
   } else {
