@@ -58,9 +58,20 @@ pub fn Hints.nearest(self, pattern: [Size]) -> Hops? {
 }
 
 pub fn Hints.has_same_bits(self, other: Hints) -> Bool {
-  @one_hop.key() == other.one_hop.key()
-    and @two_hops.key() == other.two_hops.key()
-    and @three_hops.key() == other.three_hops.key()
+  claim result == every bit: Int {
+    @one_hop.has(bit) == other.one_hop.has(bit)
+      and @two_hops.has(bit) == other.two_hops.has(bit)
+      and @three_hops.has(bit) == other.three_hops.has(bit)
+  }
+
+  are_equal(@one_hop, other.one_hop)
+    and are_equal(@two_hops, other.two_hops)
+    and are_equal(@three_hops, other.three_hops)
+}
+
+// Comparing their `key()`s would do too, but proofs know nothing about those.
+fn are_equal(first: BitSet, second: BitSet) -> Bool {
+  first.has_all(second) and second.has_all(first)
 }
 
 test "a hint gets one hop further each time it's passed on, and ends at three" {

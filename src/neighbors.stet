@@ -21,11 +21,20 @@ pub type Neighbor {
 
 pub fn Neighbor.is_up_to_date(self) -> Bool { @acknowledged == @told.version }
 
+pub spec fn Neighbor.is_revision_of(self, was: Neighbor) -> Bool {
+  identical(@heard, was.heard)
+    and @acknowledged == was.acknowledged
+    and (identical(@told, was.told) or @told.version > was.told.version)
+}
+
 pub type Neighbors { pub readonly by_name: Map<Name, Neighbor> = Map() }
 
 pub fn Neighbors.new() -> Neighbors { Neighbors {} }
 
 pub fn Neighbors.add(edit self, name: Str) {
+  claim @by_name.has(name)
+  claim if (old @by_name).has(name) { identical(self, old self) }
+
   if not @by_name.has(name) { @by_name[name] = Neighbor {} }
 }
 
@@ -45,9 +54,52 @@ pub fn Neighbors.acknowledge(edit self, name: Str, version: Int) {
   neighbor.acknowledged = max(neighbor.acknowledged, version)
 }
 
+// Whether a neighbor other than `recipient` has this bit in one layer of its hints.
+pub spec fn Neighbors.has_heard(self, recipient: Str, hops: Hops, bit: Int) -> Bool {
+  any name, neighbor in @by_name {
+    name != recipient and neighbor.heard.hints.layer(hops).has(bit)
+  }
+}
+
+// Whether hints for `recipient` have just the catalog's bits at one hop, and just the other
+// neighbors' bits a hop further than they were heard.
+pub spec fn Neighbors.are_right_for(
+  self,
+  recipient: Str,
+  catalog_filter: BitSet,
+  given: Hints,
+) -> Bool {
+  every bit: Int {
+    given.one_hop.has(bit) == catalog_filter.has(bit)
+      and given.two_hops.has(bit) == @has_heard(recipient, 1, bit)
+      and given.three_hops.has(bit) == @has_heard(recipient, 2, bit)
+  }
+}
+
+pub spec fn Neighbors.is_revised(self, catalog_filter: BitSet) -> Bool {
+  every name, neighbor in @by_name { @are_right_for(name, catalog_filter, neighbor.told.hints) }
+}
+
 // Starts a new edition for each neighbor whose hints have changed.
 pub fn Neighbors.revise(edit self, catalog_filter: BitSet) {
-  for name in @by_name.keys() {
+  claim @is_revised(catalog_filter)
+  claim @by_name.keys() == (old @by_name).keys()
+
+  // Only an edition changes, and then it has a higher version, so the neighbor will take it.
+  claim every name, was in old @by_name {
+    @by_name.get(name) is some(now) and now.is_revision_of(was)
+  }
+
+  for done, name in @by_name.keys() {
+    invariant @by_name.keys() == (old @by_name).keys()
+    invariant every other, was in old @by_name {
+      @by_name.get(other) is some(now) and now.is_revision_of(was)
+    }
+
+    invariant every other in (old @by_name).keys()[..done] {
+      (old self).are_right_for(other, catalog_filter, @by_name[other].told.hints)
+    }
+
     latest = @hints_for(name, catalog_filter)
     edit told = @by_name[name].told
     if not latest.has_same_bits(told.hints) {
@@ -64,6 +116,8 @@ fn Neighbors.hints_for(self, recipient: Str, catalog_filter: BitSet) -> Hints {
     name == recipient or result.passes_on(neighbor.heard.hints)
   }
 
+  claim @are_right_for(recipient, catalog_filter, result)
+
   var merged = Hints { one_hop: catalog_filter }
   for name, neighbor in @by_name {
     if name != recipient { merged.pass_on(neighbor.heard.hints) }
@@ -72,8 +126,27 @@ fn Neighbors.hints_for(self, recipient: Str, catalog_filter: BitSet) -> Hints {
   merged
 }
 
+// Whether these are the leads for a title with this pattern: each comes from a layer that matches,
+// and each layer that matches has a lead that's at least as near.
+pub spec fn Neighbors.has_leads(self, pattern: [Size], leads: [Lead]) -> Bool {
+  (every lead in leads { @hints_at(lead.neighbor, lead.hops, pattern) })
+    and every name: Name, hops: Hops {
+      if @hints_at(name, hops, pattern) {
+        any lead in leads { lead.neighbor == name and lead.hops <= hops }
+      }
+    }
+}
+
+// Whether one layer of the hints that were heard from a neighbor matches a pattern.
+pub spec fn Neighbors.hints_at(self, name: Str, hops: Hops, pattern: [Size]) -> Bool {
+  @by_name.get(name) is some(neighbor)
+    and every bit in pattern { neighbor.heard.hints.layer(hops).has(bit) }
+}
+
 // Returns the leads for a title, in the order that the neighbors were added.
 pub fn Neighbors.leads(self, pattern: [Size]) -> List<Lead> {
+  claim @has_leads(pattern, result)
+
   @by_name.filter_map((name, neighbor) => {
     Lead { neighbor: name, hops: try neighbor.heard.hints.nearest(pattern) }
   })
