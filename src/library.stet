@@ -1,7 +1,7 @@
 // The rules that each library follows. A library knows only its own catalog and what it has been
 // sent, and it acts by returning envelopes for its neighbors.
 import ./bloom { Shape, Title }
-import ./catalog { Catalog }
+import ./catalog { Catalog, no_hint_is_erased }
 import ./neighbors { Edition, Name, Neighbors }
 import ./search { Answer, Search }
 
@@ -24,6 +24,8 @@ pub fn Envelope.sender(self) -> Str { @stops[@hop - 1] }
 
 pub fn Envelope.recipient(self) -> Str { @stops[@hop] }
 
+spec fn Envelope.is_at_end(self) -> Bool { @hop == @stops.size - 1 }
+
 // `tries` counts the questions that were sent for the visit that's under way.
 type Errand { search: Search, tries: Int = 0 }
 
@@ -34,6 +36,8 @@ pub type Library {
   errands: Map<SearchId, Errand> = Map(),
   searches_begun: Int = 0,
 }
+  // No change to the catalog or to what was heard can go by without a revision.
+  claim @needs_revision or @neighbors.is_revised(@catalog.filter.bits)
 
 pub fn Library.new(name: Str, shape: Shape) -> Library { Library { catalog: Catalog(name, shape) } }
 
@@ -45,21 +49,59 @@ pub fn Library.add_neighbor(edit self, name: Str) {
 }
 
 pub fn Library.add_title(edit self, title: Title) {
+  claim every other: Title {
+    @catalog.titles.has(other) == (other == title or (old @catalog).titles.has(other))
+  }
+
   @catalog.add(title)
   @needs_revision = true
 }
 
 // Returns false if the library doesn't hold the title.
 pub fn Library.remove_title(edit self, title: Title) -> Bool {
+  claim result == (old @catalog).titles.has(title)
+  claim every other: Title {
+    @catalog.titles.has(other) == (other != title and (old @catalog).titles.has(other))
+  }
+
   @needs_revision = true
   @catalog.remove(title)
 }
 
+// Whether an envelope takes a neighbor the latest edition of its hints.
+spec fn Library.is_hints_to(self, name: Name, envelope: Envelope) -> Bool {
+  envelope.stops.size == 2
+    and envelope.stops[0] == @catalog.owner
+    and envelope.stops[1] == name
+    and @neighbors.by_name.get(name) is some(neighbor)
+    and envelope.message is :hints(edition)
+    and identical(edition, neighbor.told)
+}
+
 // Sends the latest hints to each neighbor that hasn't acknowledged them.
 pub fn Library.share_hints(edit self) -> List<Envelope> {
+  claim identical(@catalog, old @catalog) and @neighbors.is_revised(@catalog.filter.bits)
+  claim every envelope in result { @is_hints_to(envelope.recipient(), envelope) }
+  claim every name, neighbor in @neighbors.by_name {
+    neighbor.is_up_to_date() or any envelope in result { @is_hints_to(name, envelope) }
+  }
+
+  // Whatever was removed before, the hints that are sent match every title that's still held.
+  claim every envelope in result {
+    envelope.message is :hints(edition) and every title in @catalog.titles {
+      bloom.matches(edition.hints.one_hop, @catalog.shape.pattern(title))
+    }
+  }
+
   if @needs_revision {
     @neighbors.revise(@catalog.filter.bits)
     @needs_revision = false
+  }
+
+  prove every title in @catalog.titles {
+    bloom.matches(@catalog.filter.bits, @catalog.shape.pattern(title))
+  } by {
+    no_hint_is_erased(@catalog, title)
   }
 
   @neighbors.by_name.filter_map((name, neighbor) => {
@@ -71,6 +113,35 @@ pub fn Library.share_hints(edit self) -> List<Envelope> {
 // Handles an envelope, and returns the one that it leads to, if any.
 pub fn Library.receive(edit self, take envelope: Envelope) -> Envelope? {
   claim identical(@catalog, old @catalog)
+
+  // An envelope for another library is passed on as it came.
+  claim if not (old envelope).is_at_end() {
+    identical(self, old self)
+      and result is some(passed)
+      and passed.stops == (old envelope).stops
+      and passed.hop == (old envelope).hop + 1
+      and identical(passed.message, (old envelope).message)
+  }
+
+  // A question is answered from the catalog and hints as they are now, by the way that it came.
+  claim if (old envelope).is_at_end() and (old envelope).message is :question(id, title) {
+    result is some(reply)
+      and reply.stops == (old envelope).stops.reversed()
+      and reply.hop == 1
+      and reply.message is :answer(answered, answer)
+      and answered == id
+      and @would_answer(title, answer)
+  }
+
+  // Hints are kept unless the ones here are as new.
+  claim if (old envelope).is_at_end() and (old envelope).message is :hints(edition) {
+    (old @neighbors).by_name.get((old envelope).stops[0]) is some(was)
+      and @neighbors.by_name.get((old envelope).stops[0]) is some(now)
+      and identical(
+        now.heard,
+        if edition.version > was.heard.version { edition } else { was.heard },
+      )
+  }
 
   Envelope { stops, hop, message } = take envelope
   if hop < stops.size - 1 { return Envelope { stops, hop: hop + 1, message } }
@@ -97,8 +168,21 @@ pub fn Library.receive(edit self, take envelope: Envelope) -> Envelope? {
   }
 }
 
+// Whether an answer is true to the catalog and, if the title isn't in it, to the hints that were
+// heard.
+pub spec fn Library.would_answer(self, title: Title, answer: Answer) -> Bool {
+  match answer {
+    :held(confirmation) => @catalog.titles.has(title)
+      and confirmation.holder == @catalog.owner
+      and confirmation.title == title
+    :not_here(leads) =>
+      not @catalog.titles.has(title) and @neighbors.has_leads(@catalog.shape.pattern(title), leads)
+  }
+}
+
 fn Library.look_up(self, title: Title) -> Answer {
   claim (result is :held(_)) == @catalog.titles.has(title)
+  claim @would_answer(title, result)
 
   if @catalog.confirm(title) is some(confirmation) { return :held(confirmation) }
   :not_here(@neighbors.leads(@catalog.shape.pattern(title)))
