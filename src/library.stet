@@ -38,6 +38,8 @@ pub type Library {
 }
   // No change to the catalog or to what was heard can go by without a revision.
   claim @needs_revision or @neighbors.is_revised(@catalog.filter.bits)
+  // An id is never used again, so a late answer can't be taken for another search's.
+  claim every id, _ in @errands { Int(id) < @searches_begun }
 
 pub fn Library.new(name: Str, shape: Shape) -> Library { Library { catalog: Catalog(name, shape) } }
 
@@ -143,6 +145,23 @@ pub fn Library.receive(edit self, take envelope: Envelope) -> Envelope? {
       )
   }
 
+  // An answer goes into the trail as it came, under its author's name, or else is ignored.
+  claim if (old envelope).is_at_end() and (old envelope).message is :answer(id, answer) {
+    if (old @errands).get(id) is some(was) {
+      @errands.get(id) is some(now)
+        and if was.search.is_waiting_for((old envelope).stops[0], answer) {
+          now.search.trail.size == was.search.trail.size + 1
+            and now.search.trail[was.search.trail.size].route.library == (old envelope).stops[0]
+            and now.search.trail[was.search.trail.size].answer == answer
+            and is_next_question(result, id, now.search)
+        } else {
+          identical(now, was) and result is none
+        }
+    } else {
+      result is none
+    }
+  }
+
   Envelope { stops, hop, message } = take envelope
   if hop < stops.size - 1 { return Envelope { stops, hop: hop + 1, message } }
 
@@ -188,8 +207,39 @@ fn Library.look_up(self, title: Title) -> Answer {
   :not_here(@neighbors.leads(@catalog.shape.pattern(title)))
 }
 
+// Whether a search began from this library's catalog and hints.
+spec fn Library.gave_own_answer(self, search: Search) -> Bool {
+  if @catalog.titles.has(search.title) {
+    search.status is :found(_, _) and search.trail.is_empty()
+  } else {
+    search.chart.get(search.home) is some(leads)
+      and @neighbors.has_leads(@catalog.shape.pattern(search.title), leads)
+  }
+}
+
+// Whether what's sent is the question for the visit that's under way, or nothing if the search is
+// over. So questions only go to the libraries that the budget counts.
+spec fn is_next_question(sent: Envelope?, id: SearchId, search: Search) -> Bool {
+  :asking(prospect) = search.status else return sent is none
+  sent is some(envelope)
+    and envelope.stops == prospect.route.via + [prospect.route.library]
+    and envelope.hop == 1
+    and envelope.message is :question(asker, title)
+    and asker == id
+    and title == search.title
+}
+
 // Returns the new search's id, and its first question unless it's already over.
 pub fn Library.begin_search(edit self, title: Title, budget: Size) -> (SearchId, Envelope?) {
+  claim Int(result.0) == old @searches_begun and @searches_begun > old @searches_begun
+  claim @errands.get(result.0) is some(errand)
+    and errand.search.home == @catalog.owner
+    and errand.search.title == title
+    and errand.search.budget == budget
+    and errand.search.trail.is_empty()
+    and @gave_own_answer(errand.search)
+    and is_next_question(result.1, result.0, errand.search)
+
   id = SearchId(@searches_begun)
   @searches_begun += 1
 
@@ -201,6 +251,12 @@ pub fn Library.begin_search(edit self, title: Title, budget: Size) -> (SearchId,
 
 // Call this when a search has waited too long. It asks again, or moves on to its next lead.
 pub fn Library.time_out(edit self, id: SearchId) -> Envelope? {
+  claim if @errands.get(id) is some(errand) {
+    is_next_question(result, id, errand.search)
+  } else {
+    result is none
+  }
+
   edit errand = @errands.get(id) else return none
   :asking(prospect) = errand.search.status else return none
   if errand.tries < tries_per_visit { return errand.ask(id) }
@@ -210,6 +266,11 @@ pub fn Library.time_out(edit self, id: SearchId) -> Envelope? {
 // Hands over a search if it has ended, and forgets it.
 pub fn Library.collect(edit self, id: SearchId) -> Search? {
   claim if result is some(ended) { ended.status is not :asking(_) }
+  claim if (old @errands).get(id) is some(errand) and errand.search.status is not :asking(_) {
+    result is some(ended) and identical(ended, errand.search)
+  } else {
+    result is none
+  }
 
   if (try @errands.get(id)).search.status is :asking(_) { return none }
   @errands.swap_remove(id)?.search

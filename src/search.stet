@@ -22,7 +22,7 @@ pub type Search {
   pub readonly budget: Size,
   pub readonly trail: List<Visit>,
   pub readonly status: Status,
-  chart: Chart,
+  pub readonly chart: Chart,
 }
   // The visit that's under way counts toward the budget too.
   claim @trail.size + (if @status is :asking(_) { 1 } else { 0 }) <= @budget
@@ -99,6 +99,15 @@ pub fn Search.new(home: Name, title: Title, budget: Size, own_answer: Answer) ->
   }
 
   Search { home, title, budget, trail: [], status, chart }
+}
+
+// Whether this would be the answer to the visit that's under way.
+pub spec fn Search.is_waiting_for(self, library: Name, answer: Answer) -> Bool {
+  @status is :asking(prospect)
+    and prospect.route.library == library
+    and if answer is :held(confirmation) {
+      confirmation.holder == library and confirmation.title == @title
+    }
 }
 
 // Ends the visit to `library`, and chooses the next. Returns false and changes nothing if that
