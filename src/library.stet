@@ -1,7 +1,11 @@
 // The rules that each library follows. A library knows only its own catalog and what it has been
 // sent, and it acts by returning envelopes for its neighbors.
+part reach
+
 import ./bloom { Shape, Title }
 import ./catalog { Catalog, no_hint_is_erased }
+import ./chart { Route, points_to, route_is_a_lead }
+import ./hints { max_hops }
 import ./neighbors { Edition, Name, Neighbors }
 import ./search { Answer, Search }
 

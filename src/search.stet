@@ -48,6 +48,9 @@ pub type Search {
       and if visit.answer is some(:not_here(leads)) { charted == leads } else { charted.is_empty() }
   }
   claim @chart.has(@home) and @chart.size == @trail.size + 1
+  claim every name, _ in @chart {
+    name == @home or any visit in @trail { visit.route.library == name }
+  }
   // Every route starts at the reading room and goes along the leads that were given, within the
   // hops that it was hinted at.
   claim every visit in @trail { visit.route.follows_leads(@chart, @home, visit.hinted) }
