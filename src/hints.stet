@@ -69,9 +69,12 @@ pub fn Hints.has_same_bits(self, other: Hints) -> Bool {
     and are_equal(@three_hops, other.three_hops)
 }
 
-// Comparing their `key()`s would do too, but proofs know nothing about those.
+// `==` settles the usual case, much faster than `has_all` does. But a proof only knows what it
+// means when it's true, so `has_all` confirms a difference.
 fn are_equal(first: BitSet, second: BitSet) -> Bool {
-  first.has_all(second) and second.has_all(first)
+  claim result == every bit: Int { first.has(bit) == second.has(bit) }
+
+  first == second or (first.has_all(second) and second.has_all(first))
 }
 
 test "a hint gets one hop further each time it's passed on, and ends at three" {
@@ -85,4 +88,10 @@ test "a hint gets one hop further each time it's passed on, and ends at three" {
   }
 
   expect hints.has_same_bits(Hints {})
+}
+
+test "a bit that came and went doesn't make hints differ" {
+  var grown = BitSet.of([4, 900])
+  grown.remove(900)
+  expect Hints { one_hop: grown }.has_same_bits(Hints { one_hop: BitSet.of([4]) })
 }

@@ -36,7 +36,7 @@ type Errand { search: Search, tries: Int = 0 }
 pub type Library {
   pub readonly catalog: Catalog,
   pub readonly neighbors: Neighbors = Neighbors(),
-  needs_revision: Bool = false,
+  pub readonly needs_revision: Bool = false,
   errands: Map<SearchId, Errand> = Map(),
   searches_begun: Int = 0,
 }
@@ -87,6 +87,15 @@ spec fn Library.is_hints_to(self, name: Name, envelope: Envelope) -> Bool {
 // Sends the latest hints to each neighbor that hasn't acknowledged them.
 pub fn Library.share_hints(edit self) -> List<Envelope> {
   claim identical(@catalog, old @catalog) and @neighbors.is_revised(@catalog.filter.bits)
+  claim not @needs_revision
+  claim every name: Name {
+    if (old @neighbors).by_name.get(name) is some(was) {
+      @neighbors.by_name.get(name) is some(now) and now.is_revision_of(was)
+    } else {
+      not @neighbors.by_name.has(name)
+    }
+  }
+
   claim every envelope in result { @is_hints_to(envelope.recipient(), envelope) }
   claim every name, neighbor in @neighbors.by_name {
     neighbor.is_up_to_date() or any envelope in result { @is_hints_to(name, envelope) }

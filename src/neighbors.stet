@@ -10,13 +10,18 @@ pub type Name = Text
 // Both sides start from version 0, which is empty and is never sent.
 pub data Edition { version: Int = 0, hints: Frozen<Hints> = Frozen.of(Hints {}) }
 
+// Whether this edition is `latest`, or one that came before it.
+pub spec fn Edition.is_up_to(self, latest: Edition) -> Bool {
+  @version < latest.version or identical(self, latest)
+}
+
 // A neighbor whose hints say that a title may be this many hops away, in its direction.
 pub data Lead { neighbor: Name, hops: Hops }
 
 pub type Neighbor {
   pub readonly heard: Edition = Edition {},
   pub readonly told: Edition = Edition {},
-  acknowledged: Int = 0,
+  pub readonly acknowledged: Int = 0,
 }
 
 pub fn Neighbor.is_up_to_date(self) -> Bool { @acknowledged == @told.version }

@@ -3,7 +3,7 @@
 import random
 import ./bloom { Shape, Title }
 import ./library { Envelope, Library }
-import ./neighbors { Name }
+import ./neighbors { Name, Neighbor }
 import ./search { Search }
 
 // If every message were lost, an exchange of hints would never end.
@@ -22,6 +22,50 @@ pub type Network {
   // how many hints had been sent, and so on when they were exchanged, or on a repeated line.
   search_rng: random.Rng,
 }
+  claim every name, library in @libraries {
+    library.catalog.owner == name and library.catalog.shape == @shape
+  }
+  // Links go both ways. A library has only heard editions that it was told, and has only
+  // acknowledged those that it heard.
+  claim every giver: Name, hearer: Name {
+    if side(@libraries, giver, hearer) is some(giving) {
+      side(@libraries, hearer, giver) is some(hearing)
+        and hearing.heard.is_up_to(giving.told)
+        and giving.acknowledged <= hearing.heard.version
+    }
+  }
+  claim every envelope in @in_flight { is_genuine(envelope, @libraries) }
+  // A library that's online and isn't stirred owes nothing to a neighbor that's online.
+  claim every name, library in @libraries {
+    @stirred.has(name) or @offline.has(name) or not library.needs_revision
+  }
+  claim every giver: Name, hearer: Name {
+    if side(@libraries, giver, hearer) is some(giving) {
+      @stirred.has(giver)
+        or @offline.has(giver)
+        or @offline.has(hearer)
+        or giving.acknowledged >= giving.told.version
+    }
+  }
+
+// What one library knows of its link to another.
+spec fn side(libraries: Map<Name, Library>, name: Name, other: Name) -> Neighbor? {
+  (try libraries.get(name)).neighbors.by_name.get(other)
+}
+
+// Whether hints are an edition that their sender made, or an acknowledgment is of one that it
+// heard. That stays true however late they arrive.
+spec fn is_genuine(envelope: Envelope, libraries: Map<Name, Library>) -> Bool {
+  match envelope.message {
+    :hints(edition) => envelope.stops.size == 2
+      and side(libraries, envelope.stops[0], envelope.stops[1]) is some(giving)
+      and edition.is_up_to(giving.told)
+    :got_hints(version) => envelope.stops.size == 2
+      and side(libraries, envelope.stops[0], envelope.stops[1]) is some(hearing)
+      and version <= hearing.heard.version
+    :question(_, _) | :answer(_, _) => true
+  }
+}
 
 pub fn Network.new(shape: Shape, loss: LossPercent, seed: Int) -> Network {
   Network { shape, loss, rng: random.new(~seed), search_rng: random.new(seed) }
@@ -36,17 +80,20 @@ pub fn Network.add_library(edit self, name: Name) {
 pub fn Network.link(edit self, first: Name, second: Name) {
   require first != second
 
-  @stir(first, library => library.add_neighbor(second))
-  @stir(second, library => library.add_neighbor(first))
+  @stirred.extend([first, second])
+  @libraries[first].add_neighbor(second)
+  @libraries[second].add_neighbor(first)
 }
 
 pub fn Network.add_title(edit self, name: Name, title: Title) {
-  @stir(name, library => library.add_title(title))
+  @stirred.add(name)
+  @libraries[name].add_title(title)
 }
 
 // Returns false if the library doesn't hold the title.
 pub fn Network.remove_title(edit self, name: Name, title: Title) -> Bool {
-  @stir(name, library => library.remove_title(title))
+  @stirred.add(name)
+  @libraries[name].remove_title(title)
 }
 
 pub fn Network.is_online(self, name: Str) -> Bool { not @offline.has(name) }
@@ -62,8 +109,17 @@ pub fn Network.bring_online(edit self, name: Name) {
 
 // Lets the online libraries share hints in rounds, until none owes any to another.
 pub fn Network.exchange_hints(edit self) {
+  // However messages were lost or overtaken, no online library is left with old hints from another.
+  claim every name, library in @libraries {
+    every other, _ in library.neighbors.by_name {
+      @offline.has(name)
+        or @offline.has(other)
+        or (@libraries.get(other) is some(giver) and library.is_current_with(giver))
+    }
+  }
+
   while not @stirred.is_empty() or not @in_flight.is_empty() {
-    for name in replace(edit @stirred, Set()) { @share_hints(name) }
+    for name in @stirred.keys() { @share_hints(name) }
     @deliver_all()
   }
 }
@@ -81,21 +137,28 @@ pub fn Network.search(edit self, home: Name, title: Title, budget: Size) -> Sear
   }
 }
 
-fn Network.stir<T>(edit self, name: Str, change: fn(edit Library) -> T) -> T {
-  @stirred.add(name)
-  change(edit @libraries[name])
-}
-
 fn Network.share_hints(edit self, name: Str) {
-  if not @is_online(name) { return }
-  for envelope in take @libraries[name].share_hints() {
-    // An offline neighbor can't acknowledge, so it mustn't keep the exchange going.
-    if @is_online(envelope.recipient()) { @stirred.add(name) }
-    @send(envelope)
+  if not @is_online(name) {
+    @stirred.swap_remove(name)
+    return
   }
+
+  envelopes = @libraries[name].share_hints()
+
+  // An offline neighbor can't acknowledge, so it mustn't keep the exchange going.
+  if envelopes.all(envelope => @offline.has(envelope.recipient())) {
+    @stirred.swap_remove(name)
+  } else {
+    @stirred.add(name)
+  }
+
+  for envelope in take envelopes { @send(envelope) }
 }
 
 fn Network.send(edit self, take outgoing: Envelope?) {
+  proved require if outgoing is some(envelope) { is_genuine(envelope, @libraries) }
+  claim identical(@libraries, old @libraries)
+
   envelope = take outgoing else return
   if not @libraries[envelope.sender()].neighbors.by_name.has(envelope.recipient()) {
     panic("a library only sends to its neighbors")

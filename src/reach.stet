@@ -1,5 +1,6 @@
 // Proofs that follow a title from its holder's catalog, through the hints that each library passes
-// on, to a search. They suppose that the messages arrived, since the network is only tested.
+// on, to a search. They suppose that hints are current, which is what `Network.exchange_hints`
+// claims, and that the search's questions were answered. Carrying those is only tested.
 part of library
 
 // Whether a library has heard just what `giver` would now tell it, as after an exchange.
