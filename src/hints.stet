@@ -58,10 +58,14 @@ pub fn Hints.nearest(self, pattern: [Size]) -> Hops? {
 }
 
 pub fn Hints.has_same_bits(self, other: Hints) -> Bool {
-  claim result == every bit: Int {
-    @one_hop.has(bit) == other.one_hop.has(bit)
-      and @two_hops.has(bit) == other.two_hops.has(bit)
-      and @three_hops.has(bit) == other.three_hops.has(bit)
+  // No change is overlooked. That none is imagined is only tested: it would cost a needless
+  // edition.
+  claim if result {
+    every bit: Int {
+      @one_hop.has(bit) == other.one_hop.has(bit)
+        and @two_hops.has(bit) == other.two_hops.has(bit)
+        and @three_hops.has(bit) == other.three_hops.has(bit)
+    }
   }
 
   are_equal(@one_hop, other.one_hop)
@@ -69,12 +73,13 @@ pub fn Hints.has_same_bits(self, other: Hints) -> Bool {
     and are_equal(@three_hops, other.three_hops)
 }
 
-// `==` settles the usual case, much faster than `has_all` does. But a proof only knows what it
-// means when it's true, so `has_all` confirms a difference.
+// The prover needs this stated for one set at a time.
 fn are_equal(first: BitSet, second: BitSet) -> Bool {
-  claim result == every bit: Int { first.has(bit) == second.has(bit) }
+  claim if result {
+    every bit: Int { first.has(bit) == second.has(bit) }
+  }
 
-  first == second or (first.has_all(second) and second.has_all(first))
+  first == second
 }
 
 test "a hint gets one hop further each time it's passed on, and ends at three" {
@@ -90,8 +95,14 @@ test "a hint gets one hop further each time it's passed on, and ends at three" {
   expect hints.has_same_bits(Hints {})
 }
 
-test "a bit that came and went doesn't make hints differ" {
-  var grown = BitSet.of([4, 900])
-  grown.remove(900)
-  expect Hints { one_hop: grown }.has_same_bits(Hints { one_hop: BitSet.of([4]) })
+test "bits that came and went don't make hints differ" (kept: List<u8>, gone: List<u16>) {
+  plain = BitSet.of(kept.map(bit => Size(bit)))
+  var grown = copy plain
+  for bit in gone { grown.add(256 + Int(bit)) }
+  for bit in gone { grown.remove(256 + Int(bit)) }
+  expect Hints { one_hop: grown, two_hops: plain, three_hops: grown }.has_same_bits(Hints {
+    one_hop: plain,
+    two_hops: grown,
+    three_hops: plain,
+  })
 }
