@@ -3,6 +3,12 @@ test "case, spacing and how an accent was typed don't change a title" {
   expect Title("Emma") != Title("Emma 2")
 }
 
+test "an accent counts in a title, and so does its last letter, however long it is" {
+  expect Title("Résumé") != Title("Resume")
+  start = "The Life and Strange Surprizing Adventures, ".repeat(100)
+  expect Title("{start}volume 1") != Title("{start}volume 2")
+}
+
 test "a pattern has one bit for each hash, all inside the filter" (shape: Shape, typed: Text) {
   pattern = shape.pattern(Title(typed))
   expect pattern.size == shape.hashes

@@ -115,6 +115,9 @@ test "--hashes sets how many bits stand for a title" with scenarios {
 
 test "by default a filter has 8,192 bits, and no message is lost" with scenarios {
   with_tool(() => {
+    // Tries hide a small loss from the report, so this looks at the option too.
+    expect run_command("--help").stdout.contains("lost on each hop (0 to 99) (0 by default)")
+
     lines = two_libraries + "add B: Emma\n" + "find A: Emma\n".repeat(100)
     expect run_command("", input: lines).stdout
       .contains("100 visits, 0 wasted.\nHints of 8,192 bits are")
@@ -153,6 +156,33 @@ test "a mistake is reported with its line, and no report is printed" with scenar
   })
 }
 
+test "blank lines and comments count in a mistake's line number" with scenarios {
+  with_tool(() => {
+    expect run_command("", input: "\n# the valley\n\nlibrary\nlink").stderr
+      .starts_with("reading-room: line 4: expected library NAME")
+  })
+}
+
+test "case counts in a library's name" with scenarios {
+  with_tool(() => {
+    expect run_command("", input: two_libraries + "find a: Emma").exit_code == 1
+    expect outcomes("library b\nadd b: Emma\nfind A: Emma") == ["Out of leads. 0 visits, 0 wasted."]
+  })
+}
+
+test "no line of a report or a mistake has a control character from the script" with scenarios {
+  with_tool(() => {
+    lines = "library A\u{7}\nlibrary B\u{7}\nlink A\u{7}, B\u{7}\nadd B\u{7}: \u{1b}c\nfind A\u{7}: \u{1b}c\n"
+    expect run_command("", input: lines).stdout.lines()[..3] == [
+      "A\u{fffd} asks for \"\u{fffd}c\"",
+      "  1  A\u{fffd} > B\u{fffd}  hinted at 1 hop  has it",
+      "  Found at B\u{fffd}, 1 hop away. 1 visit, 0 wasted.",
+    ]
+    expect run_command("", input: "find \u{1b}c: Emma").stderr
+      == "reading-room: line 1: there's no library called \"\\x1bc\" above this line\n"
+  })
+}
+
 test "every line that names a library refuses an unknown one" with scenarios {
   line = each(
     "link A, Z",
@@ -174,7 +204,16 @@ test "every line that names a library refuses an unknown one" with scenarios {
 test "a missing file or a bad option exits with 2" with scenarios {
   with_tool(() => {
     expect run_command(
-      each("missing", "--bits 0", "--hashes 0", "--loss 100", "--budget -1")
+      each(
+        "missing",
+        "--bits 0",
+        "--bits 1048577",
+        "--hashes 0",
+        "--hashes 33",
+        "--loss 100",
+        "--loss -1",
+        "--budget -1",
+      )
     ).exit_code == 2
   })
 }

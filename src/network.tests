@@ -1,4 +1,5 @@
-import ./library { SearchId }
+import ./library { Message, SearchId }
+import ./neighbors { Edition }
 
 const roomy = Shape { bits: 1024, hashes: 3 }
 
@@ -95,6 +96,30 @@ test "each hop loses the given percentage of messages" {
   }
 
   expect (crossed_one - one_hop).abs() <= margin and (crossed_two - two_hops).abs() <= margin
+}
+
+// The tests of exchanges would show little if hints always arrived, and in order.
+test "hints and acknowledgments are lost too" {
+  var network = network_of("AB", 50)
+  message: Message = if each(true, false) { :hints(Edition {}) } else { :got_hints(0) }
+  for _ in 0..1000 { network.send(Envelope { stops: ["A", "B"], message }) }
+  expect 437 <= network.in_flight.size <= 563
+}
+
+test "any envelope in flight may be the next to arrive" {
+  var network = network_of("AB"), first_to_arrive = Set<Int>()
+  for _ in 0..50 {
+    for id in 0..3 {
+      network.send(Envelope { stops: ["A", "B"], message: :question(SearchId(id), Title("Emma")) })
+    }
+
+    network.deliver_one()
+    for envelope in replace(edit network.in_flight, []) {
+      if envelope.message is :answer(id, _) { first_to_arrive.add(Int(id)) }
+    }
+  }
+
+  expect first_to_arrive.size == 3
 }
 
 // A plain model of the county, which sees every catalog and has no filters or messages.

@@ -16,6 +16,7 @@ test "a malformed line is a mistake" {
   line = each(
     "library",
     "library A, B",
+    "library A: B",
     "link A",
     "link A, B, C",
     "add A",
@@ -25,8 +26,11 @@ test "a malformed line is a mistake" {
     "budget -1",
     "budget 99999999999999999999",
     "pause",
+    "pause all",
+    "resume",
     "resume all",
     "lend A: Kim",
+    "// find A: Kim",
   )
   expect parse(line) fails Mistake { .. }
 }

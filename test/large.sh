@@ -23,6 +23,15 @@ awk 'BEGIN {
 grep -qxF '10 requests: 0 found, 0 gave up, 10 out of leads.' out
 grep -qxF '1,490 visits, 1,490 wasted.' out
 
+# A long search stops at just its budget. The hub has 600 false leads.
+awk 'BEGIN {
+  print "library Hub"
+  for (i = 0; i < 600; i++) print "library L" i "\nlink Hub, L" i "\nadd L" i ": Kim"
+  print "budget 599\nfind Hub: Emma\nbudget 600\nfind Hub: Emma"
+}' | "$PROGRAM" --bits 1 > out
+grep -qF 'Gave up: the budget is spent, with a lead still untried. 599 visits, 599 wasted.' out
+grep -qF 'Out of leads. 600 visits, 600 wasted.' out
+
 # The largest values that the options allow.
 printf 'library A\nlibrary B\nlink A, B\nadd B: Emma\nfind A: Emma\n' |
   "$PROGRAM" --bits 1048576 --hashes 32 --budget 72057594037927936 > out
