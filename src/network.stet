@@ -53,6 +53,15 @@ spec fn side(libraries: Map<Name, Library>, name: Name, other: Name) -> Neighbor
   (try libraries.get(name)).neighbors.by_name.get(other)
 }
 
+// Whether every library is still there, with its catalog and its links.
+spec fn has_same_layout(now: Map<Name, Library>, before: Map<Name, Library>) -> Bool {
+  every name, was in before {
+    now.get(name) is some(library)
+      and identical(library.catalog, was.catalog)
+      and every other, _ in was.neighbors.by_name { library.neighbors.by_name.has(other) }
+  }
+}
+
 // Whether hints are an edition that their sender made, or an acknowledgment is of one that it
 // heard. That stays true however late they arrive.
 spec fn is_genuine(envelope: Envelope, libraries: Map<Name, Library>) -> Bool {
@@ -118,8 +127,18 @@ pub fn Network.exchange_hints(edit self) {
     }
   }
 
+  // It can't get there by closing a library, cutting a link or changing a catalog.
+  claim identical(@offline, old @offline) and has_same_layout(@libraries, old @libraries)
+
   while not @stirred.is_empty() or not @in_flight.is_empty() {
-    for name in @stirred.keys() { @share_hints(name) }
+    invariant has_same_layout(@libraries, old @libraries)
+
+    for name in @stirred.keys() {
+      invariant has_same_layout(@libraries, old @libraries)
+
+      @share_hints(name)
+    }
+
     @deliver_all()
   }
 }
@@ -138,6 +157,8 @@ pub fn Network.search(edit self, home: Name, title: Title, budget: Size) -> Sear
 }
 
 fn Network.share_hints(edit self, name: Str) {
+  claim has_same_layout(@libraries, old @libraries)
+
   if not @is_online(name) {
     @stirred.swap_remove(name)
     return
@@ -173,10 +194,14 @@ fn Network.send(edit self, take outgoing: Envelope?) {
 }
 
 fn Network.deliver_all(edit self) {
+  claim has_same_layout(@libraries, old @libraries)
+
   while not @in_flight.is_empty() { @deliver_one() }
 }
 
 fn Network.deliver_one(edit self) {
+  claim has_same_layout(@libraries, old @libraries)
+
   envelope = @in_flight.swap_remove(@rng.below(@in_flight.size))
   recipient: Name = envelope.recipient()
   if not @is_online(recipient) { return }
