@@ -53,25 +53,50 @@ bad option or unreadable input, and 3 if the output couldn't be written. If its 
 `head` does, it ends quietly with 141.
 
 ## What's proved
-- A search only ends as found with a confirmation of that title from the library at the end of its
-  route, and a catalog confirms just the titles that it holds.
-- After any additions and removals, a catalog's filter matches every title that's still in it.
-  Merging filters for a neighbor leaves no bit out, and older hints never replace newer ones.
-- A search's trail is never longer than its budget, and has no library twice.
-- A search gives up only when its budget is spent and one of the leads that it was given is left. It
-  runs out of leads only when none of them is left within three hops.
+The proofs cover the libraries' rules and the exchange of hints. They start after a script's line is
+read, and stop before the report is written.
+
+- **Finds.** A search only ends as found with a confirmation of that title from the library at the
+  end of its route. A library answers a question from its catalog as it is then, and confirms just
+  the titles that it holds. The search stops at the first holder.
+- **Routes.** Every route in a trail starts at the reading room, goes along leads that the libraries
+  on it gave, and is no longer than it was hinted to be. A find's route is the last visit's, or is
+  empty if the book is on the reading room's own shelves.
+- **Hints.** After any additions and removals, the hints that a library sends match every title that
+  it still holds. They have just the bits of its catalog's filter, and of what its other neighbors
+  told it, a hop further off. Its leads for a title are just the neighbors whose hints match, each
+  at the nearest layer that does.
+- **Exchanges.** When an exchange is over, every online library has the current hints of each online
+  neighbor, however messages were lost or overtaken. So a title has a hint at every library that's
+  up to three hops away through online libraries. That an exchange ends is only tested.
+- **Budgets.** A search's trail is never longer than its budget, and has no library twice. It asks
+  the nearest lead first. It gives up only when its budget is spent and a lead is left, and runs out
+  of leads only when none is left within three hops.
+- **The nearest copy.** Suppose that a copy is within three hops, and that the libraries on the way
+  to it have current hints and answer whenever they're asked. Then a search doesn't run out of leads,
+  and doesn't settle for a copy that's further off, whatever other libraries say. That the network
+  carries those questions and answers, and that a search ends, are only tested.
+
+The proofs take a title's bits as given, and don't say which spellings are the same title.
 
 ## What's only tested
-- With up-to-date hints, enough budget and no lost messages, a search finds the nearest copy that
-  can be reached in three hops. This is compared with a plain model on random networks.
+- A script's whole report, apart from how its columns line up, is compared on drawn scripts with a
+  plain model in which hints spread after each line. That covers what each line does, ties, wasted
+  visits, the printed trail and the totals. The model loses no messages.
+- With lost messages, a report is the same if hints are exchanged after every line, or if lines that
+  change nothing are repeated. `--loss` loses the share of messages that it says, on each hop.
+- On random networks, with enough budget and no lost messages, a search finds the nearest copy that
+  can be reached in three hops, and a smaller budget only cuts its trail short.
 - With many searches at once, and late, repeated and lost messages, every search ends, questions
-  reach no more libraries than the budget allows, and a holder had the book when it was asked. One
-  exchange then brings all hints up to date.
-- Reading scripts, counting wasted visits and printing the report.
+  reach no more libraries than the budget allows, and a holder had the book when it was asked.
+- That a question is sent three times, how titles are compared, and how often a filter matches
+  falsely.
+- Reading scripts, each option with its default and limits, and the exit codes.
 
 That a library only sends to its neighbors is checked on every message.
 
 ## The code
 src/library.stet has the rules that each library follows, built on catalog, neighbors and search.
-src/network.stet carries their messages, and src/session.stet drives it from a script. A script with
-10,000 libraries, a million titles and 100,000 requests takes about 4 seconds and 600 MB.
+src/reach.stet has the proofs that join those up. src/network.stet carries their messages, and
+src/session.stet drives it from a script. A script with 10,000 libraries, a million titles and
+100,000 requests takes about 4 seconds and 600 MB.
