@@ -58,14 +58,14 @@ read, and stop before the report is written.
 
 - **Finds.** A search only ends as found with a confirmation of that title from the library at the
   end of its route. A library answers a question from its catalog as it is then, and confirms just
-  the titles that it holds. The search stops at the first holder.
+  the titles that it holds. The search stops at the first one that confirms.
 - **Routes.** Every route in a trail starts at the reading room, goes along leads that the libraries
   on it gave, and is no longer than it was hinted to be. A find's route is the last visit's, or is
   empty if the book is on the reading room's own shelves.
 - **Hints.** After any additions and removals, the hints that a library sends match every title that
   it still holds. They have just the bits of its catalog's filter, and of what its other neighbors
-  told it, a hop further off. Its leads for a title are just the neighbors whose hints match, each
-  at the nearest layer that does.
+  told it, a hop further off. Each of its leads comes from a layer that matches the title, and every
+  neighbor whose hints match has a lead at the nearest such layer.
 - **Exchanges.** When an exchange is over, every online library has the current hints of each online
   neighbor, however messages were lost or overtaken. So a title has a hint at every library that's
   up to three hops away through online libraries. That an exchange ends is only tested.
@@ -73,9 +73,10 @@ read, and stop before the report is written.
   the nearest lead first. It gives up only when its budget is spent and a lead is left, and runs out
   of leads only when none is left within three hops.
 - **The nearest copy.** Suppose that a copy is within three hops, and that the libraries on the way
-  to it have current hints and answer whenever they're asked. Then a search doesn't run out of leads,
-  and doesn't settle for a copy that's further off, whatever other libraries say. That the network
-  carries those questions and answers, and that a search ends, are only tested.
+  to it have current hints, don't change during the search, and answer whenever they're asked. Then
+  a search doesn't run out of leads, and doesn't settle for a copy that's further off, whatever
+  other libraries say. That the network carries those questions and answers, and that a search ends,
+  are only tested.
 
 The proofs take a title's bits as given, and don't say which spellings are the same title.
 
