@@ -32,6 +32,15 @@ awk 'BEGIN {
 grep -qF 'Gave up: the budget is spent, with a lead still untried. 599 visits, 599 wasted.' out
 grep -qF 'Out of leads. 600 visits, 600 wasted.' out
 
+# A county library passes each of 600 new books on to its 2,000 branches. That takes about one of
+# the 15 seconds that it's allowed, and 40 if the work grows with the square of the branches.
+awk 'BEGIN {
+  print "library County"
+  for (i = 0; i < 2000; i++) print "library L" i "\nlink County, L" i "\nadd L" i ": Kim"
+  for (i = 0; i < 600; i++) print "add L" i ": Book " i "\nfind L" (i + 1) ": Book " i
+}' | (ulimit -t 15; "$PROGRAM") > out
+grep -qxF '600 requests: 600 found, 0 gave up, 0 out of leads.' out
+
 # The largest values that the options allow.
 printf 'library A\nlibrary B\nlink A, B\nadd B: Emma\nfind A: Emma\n' |
   "$PROGRAM" --bits 1048576 --hashes 32 --budget 72057594037927936 > out
