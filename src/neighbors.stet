@@ -90,6 +90,9 @@ pub fn Neighbors.revise(edit self, catalog_filter: BitSet) {
   claim @is_revised(catalog_filter)
   claim @by_name.keys() == (old @by_name).keys()
 
+  // However many neighbors there are, each costs only a few merges of one filter into another.
+  claim BitSet.add_all.calls.size <= 6 * @by_name.size
+
   // Only an edition changes, and then it has a higher version, so the neighbor will take it.
   claim every name, was in old @by_name {
     @by_name.get(name) is some(now) and now.is_revision_of(was)
