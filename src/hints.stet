@@ -37,11 +37,55 @@ pub fn Hints.pass_on(edit self, heard: Hints) {
   @three_hops.add_all(heard.two_hops)
 }
 
-pub spec fn Hints.passes_on(self, heard: Hints) -> Bool {
+// Whether these have just the bits of `heard`, a hop further off, leaving out `heard[from..to]`.
+pub spec fn Hints.passes_on_all_but(self, heard: [Frozen<Hints>], from: Int, to: Int) -> Bool {
   every bit: Int {
-    (not heard.one_hop.has(bit) or @two_hops.has(bit))
-      and (not heard.two_hops.has(bit) or @three_hops.has(bit))
+    @two_hops.has(bit)
+        == (any index, hints in heard { (index < from or index >= to) and hints.one_hop.has(bit) })
+      and @three_hops.has(bit)
+        == (any index, hints in heard { (index < from or index >= to) and hints.two_hops.has(bit) })
   }
+}
+
+// Returns the hints to give each neighbor, from those that were heard from each. A neighbor's own
+// are left out, since they could only lead a search back to it. So it gets those that come before
+// its own and those that come after, which takes one pass in each direction.
+pub fn merge_for_each(catalog_filter: BitSet, heard: [Frozen<Hints>]) -> List<Hints> {
+  claim result.size == heard.size
+  claim every index, given in result {
+    identical(given.one_hop, catalog_filter) and given.passes_on_all_but(heard, index, index + 1)
+  }
+
+  claim BitSet.add_all.calls.size <= 6 * heard.size
+
+  var merged = List<Hints>(), before = Hints { one_hop: catalog_filter }
+  for done, hints in heard {
+    invariant merged.size == done and BitSet.add_all.calls.size == 2 * done
+    invariant identical(before.one_hop, catalog_filter)
+    invariant before.passes_on_all_but(heard, done, heard.size)
+    invariant every index, given in merged {
+      identical(given.one_hop, catalog_filter) and given.passes_on_all_but(heard, index, heard.size)
+    }
+
+    merged.push(before)
+    before.pass_on(hints)
+  }
+
+  var after = Hints {}
+  for at, hints in reverse heard {
+    invariant merged.size == heard.size and BitSet.add_all.calls.size == 6 * heard.size - 4 * at
+    invariant after.passes_on_all_but(heard, 0, at)
+    invariant every index, given in merged {
+      identical(given.one_hop, catalog_filter)
+        and given.passes_on_all_but(heard, index, if index < at { heard.size } else { index + 1 })
+    }
+
+    merged[at].two_hops.add_all(after.two_hops)
+    merged[at].three_hops.add_all(after.three_hops)
+    after.pass_on(hints)
+  }
+
+  merged
 }
 
 // Returns the least distance at which a title with this pattern may be held.

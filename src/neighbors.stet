@@ -98,40 +98,30 @@ pub fn Neighbors.revise(edit self, catalog_filter: BitSet) {
     @by_name.get(name) is some(now) and now.is_revision_of(was)
   }
 
-  for done, name in @by_name.keys() {
-    invariant @by_name.keys() == (old @by_name).keys()
+  names = @by_name.keys()
+  for done, latest in take @hints_for_each(catalog_filter) {
+    invariant @by_name.keys() == names
     invariant every other, was in old @by_name {
       @by_name.get(other) is some(now) and now.is_revision_of(was)
     }
 
-    invariant every other in (old @by_name).keys()[..done] {
+    invariant every other in names[..done] {
       (old self).are_right_for(other, catalog_filter, @by_name[other].told.hints)
     }
 
-    latest = @hints_for(name, catalog_filter)
-    edit told = @by_name[name].told
+    edit told = @by_name[names[done]].told
     if not latest.has_same_bits(told.hints) {
       told = Edition { version: told.version + 1, hints: Frozen.of(latest) }
     }
   }
 }
 
-// A neighbor's own hints are left out, since they could only lead a search back to it.
-fn Neighbors.hints_for(self, recipient: Str, catalog_filter: BitSet) -> Hints {
-  // Nothing that the library holds or has heard of within two hops is left out.
-  claim identical(result.one_hop, catalog_filter)
-  claim every name, neighbor in @by_name {
-    name == recipient or result.passes_on(neighbor.heard.hints)
-  }
+// Returns the hints to give each neighbor, in the order that they were added.
+fn Neighbors.hints_for_each(self, catalog_filter: BitSet) -> List<Hints> {
+  claim result.size == @by_name.size
+  claim every index, name in @by_name.keys() { @are_right_for(name, catalog_filter, result[index]) }
 
-  claim @are_right_for(recipient, catalog_filter, result)
-
-  var merged = Hints { one_hop: catalog_filter }
-  for name, neighbor in @by_name {
-    if name != recipient { merged.pass_on(neighbor.heard.hints) }
-  }
-
-  merged
+  hints.merge_for_each(catalog_filter, @by_name.keys().map(name => @by_name[name].heard.hints))
 }
 
 // Whether these are the leads for a title with this pattern: each comes from a layer that matches,
