@@ -51,3 +51,31 @@ test "a title can't send control characters to the terminal" {
   report.add_offline_request("Brill", "\u{1b}[2J")
   expect not report.text.has('\u{1b}')
 }
+
+// Returns the report of a search that backs out of a false lead, in which all three libraries and
+// the title have `mark` in their names.
+fn report_with(mark: Str) -> Text {
+  (home, decoy, holder, title) = ("A{mark}", "B{mark}", "C{mark}", "Emma{mark}")
+  var network = Network(Shape { bits: 1, hashes: 1 }, 0, 1)
+  for name in [home, decoy, holder] { network.add_library(name) }
+  network.link(home, decoy)
+  network.link(home, holder)
+  network.add_title(decoy, Title("Kim"))
+  network.add_title(holder, Title(title))
+  network.exchange_hints()
+
+  var report = Report()
+  report.add_search(title, network.search(home, Title(title), 2))
+  report.add_offline_request(home, title)
+  report.finish(network)
+}
+
+test "a name with a right-to-left mark is printed in a trail as it is in the heading" {
+  expect report_with("\u{200f}").lines()[..5] == [
+    "A\u{fffd} asks for \"Emma\u{fffd}\"",
+    "  1  A\u{fffd} > B\u{fffd}     hinted at 1 hop  not here  wasted",
+    "     back to A\u{fffd}",
+    "  2  A\u{fffd} > C\u{fffd}     hinted at 1 hop  has it",
+    "  Found at C\u{fffd}, 1 hop away. 2 visits, 1 wasted.",
+  ]
+}
