@@ -79,3 +79,31 @@ test "a name with a right-to-left mark is printed in a trail as it is in the hea
     "  Found at C\u{fffd}, 1 hop away. 2 visits, 1 wasted.",
   ]
 }
+
+// Expects each character to be shown as it was typed, or as U+FFFD if it's unsafe, on every line.
+fn expect_shown_alike(mark: Str) {
+  var shown = ""
+  for char in mark.chars {
+    shown.push_char(if char.is_unsafe_to_print() { '\u{fffd}' } else { char })
+  }
+
+  // The dot keeps any spaces in the mark apart from the columns' padding.
+  expect without_padding(report_with("{mark}."))
+    == without_padding(report_with("@.").replace("@", shown))
+}
+
+fn without_padding(report: Str) -> List<Text> {
+  report.lines().map(line => line.words().list().join(" "))
+}
+
+test "any name or title is shown in the same way all through a report" (mark: Text) {
+  expect_shown_alike(mark)
+}
+
+test "each character that's unsafe to print is shown as U+FFFD all through a report" {
+  for code in 0..=0xffff {
+    if Char.of(u32(code)) is some(char) and char.is_unsafe_to_print() {
+      expect_shown_alike("{char}")
+    }
+  }
+}
