@@ -34,5 +34,5 @@
 - Library names have to be spelled as they were declared, in the same case.
 - An offline library's catalog can still change. A request there is reported as not searched.
 - A script with a mistake prints no report, only the first mistake and its line.
-- Control characters in names and titles are printed as U+FFFD in the report, and escaped in a
-  mistake's message.
+- Control characters and direction marks in names and titles are printed as U+FFFD in the report,
+  and escaped in a mistake's message.

@@ -23,7 +23,7 @@ pub fn Report.new() -> Report { Report {} }
 // `title` is the search's title as it was typed.
 pub fn Report.add_search(edit self, title: Str, search: Search) {
   @add_heading(search.home, title)
-  for line in unicode.format_table(trail_rows(search), [:right]).lines() { @add_line("  {line}") }
+  @add_table(trail_rows(search))
 
   outcome = match search.status {
     :found(route, confirmation) => {
@@ -80,6 +80,12 @@ pub fn Report.finish(edit self, network: Network) -> Text {
 
 fn Report.add_heading(edit self, home: Name, title: Str) {
   @add_line("{home} asks for \"{title}\"")
+}
+
+// The table would leave direction marks out, so they're replaced first, as on any other line.
+fn Report.add_table(edit self, rows: [List<Text>]) {
+  safe_rows = rows.map(row => row.map(cell => printf.replace_control_chars(cell)))
+  for line in unicode.format_table(safe_rows, [:right]).lines() { @add_line("  {line}") }
 }
 
 fn Report.add_line(edit self, line: Str) {
