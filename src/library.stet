@@ -44,6 +44,18 @@ pub type Library {
   claim @needs_revision or @neighbors.is_revised(@catalog.filter.bits)
   // An id is never used again, so a late answer can't be taken for another search's.
   claim every id, _ in @errands { Int(id) < @searches_begun }
+  // Until it's collected, a search is never dropped, or given another title, budget or start.
+  claim every method except [collect] {
+    every id, was in old @errands {
+      @errands.get(id) is some(now) and now.search.is_same_request(was.search)
+    }
+  }
+  // Only an answer or a time-out moves a search on.
+  claim every method except [receive, time_out] {
+    every id, was in old @errands {
+      if @errands.get(id) is some(now) { identical(now, was) }
+    }
+  }
 
 pub fn Library.new(name: Str, shape: Shape) -> Library { Library { catalog: Catalog(name, shape) } }
 
@@ -163,9 +175,7 @@ pub fn Library.receive(edit self, take envelope: Envelope) -> Envelope? {
     if (old @errands).get(id) is some(was) {
       @errands.get(id) is some(now)
         and if was.search.is_waiting_for((old envelope).stops[0], answer) {
-          now.search.trail.size == was.search.trail.size + 1
-            and now.search.trail[was.search.trail.size].route.library == (old envelope).stops[0]
-            and now.search.trail[was.search.trail.size].answer == answer
+          now.search.has_ended_visit(was.search, answer)
             and is_next_question(result, id, now.search)
         } else {
           identical(now, was) and result is none
@@ -173,6 +183,12 @@ pub fn Library.receive(edit self, take envelope: Envelope) -> Envelope? {
     } else {
       result is none
     }
+  }
+
+  // No other search is touched, and no other message touches any.
+  claim every id, was in old @errands {
+    ((old envelope).message is :answer(answered, _) and answered == id)
+      or identical(@errands.get(id), was)
   }
 
   Envelope { stops, hop, message } = take envelope
@@ -270,6 +286,19 @@ pub fn Library.time_out(edit self, id: SearchId) -> Envelope? {
     result is none
   }
 
+  // It uses up a try, or after the last one records silence. So it never makes up an answer, and a
+  // search can't wait at one library forever.
+  claim every other, was in old @errands {
+    @errands.get(other) is some(now)
+      and if other != id or was.search.status is not :asking(_) {
+        identical(now, was)
+      } else if was.tries < tries_per_visit {
+        identical(now.search, was.search) and now.tries == was.tries + 1
+      } else {
+        now.search.has_ended_visit(was.search, none)
+      }
+  }
+
   edit errand = @errands.get(id) else return none
   :asking(prospect) = errand.search.status else return none
   if errand.tries < tries_per_visit { return errand.ask(id) }
@@ -284,6 +313,9 @@ pub fn Library.collect(edit self, id: SearchId) -> Search? {
   } else {
     result is none
   }
+
+  // It's the only search that's forgotten.
+  claim every other, _ in old @errands { @errands.has(other) == (other != id or result is none) }
 
   if (try @errands.get(id)).search.status is :asking(_) { return none }
   @errands.swap_remove(id)?.search

@@ -113,6 +113,20 @@ pub spec fn Search.is_waiting_for(self, library: Name, answer: Answer) -> Bool {
     }
 }
 
+// Whether this is the same request as `was`, begun from the same leads.
+pub spec fn Search.is_same_request(self, was: Search) -> Bool {
+  @home == was.home
+    and @title == was.title
+    and @budget == was.budget
+    and @chart.get(@home) == was.chart.get(was.home)
+}
+
+// Whether the trail is that of `was`, and then the visit that was under way, with this answer.
+pub spec fn Search.has_ended_visit(self, was: Search, answer: Answer?) -> Bool {
+  was.status is :asking(prospect)
+    and @trail == was.trail + [Visit { route: prospect.route, hinted: prospect.hinted, answer }]
+}
+
 // Ends the visit to `library`, and chooses the next. Returns false and changes nothing if that
 // isn't the visit that's under way, as when an answer comes late or twice.
 pub fn Search.end_visit(edit self, library: Name, answer: Answer?) -> Bool {
