@@ -53,12 +53,16 @@ bad option or unreadable input, and 3 if the output couldn't be written. If its 
 `head` does, it ends quietly with 141.
 
 ## What's proved
-The proofs cover the libraries' rules and the exchange of hints. They start after a script's line is
-read, and stop before the report is written.
+The proofs cover the libraries' rules, the exchange of hints and what a search on the network
+returns. They don't cover reading a script, passing its lines and options to the network, choosing
+when to exchange hints, or writing the report.
 
 - **Finds.** A search only ends as found with a confirmation of that title from the library at the
   end of its route. A library answers a question from its catalog as it is then, and confirms just
-  the titles that it holds. The search stops at the first one that confirms.
+  the titles that it holds. The search stops at the first one that confirms. Whatever is lost, a
+  search on the network is for the title and budget that were asked for, and only ends as found at a
+  library that really has the book. A wait that runs out uses up one of a visit's tries, or after the
+  last records that there was no answer.
 - **Routes.** Every route in a trail starts at the reading room, goes along leads that the libraries
   on it gave, and is no longer than it was hinted to be. A find's route is the last visit's, or is
   empty if the book is on the reading room's own shelves.
@@ -94,7 +98,8 @@ The proofs take a title's bits as given, and don't say which spellings are the s
   falsely.
 - Reading scripts, each option with its default and limits, and the exit codes.
 
-That a library only sends to its neighbors is checked on every message.
+That a library only sends to its neighbors is checked on every message, and that nothing is still in
+flight is checked as each search begins.
 
 ## The code
 src/library.stet has the rules that each library follows, built on catalog, neighbors and search.

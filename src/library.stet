@@ -44,6 +44,8 @@ pub type Library {
   claim @needs_revision or @neighbors.is_revised(@catalog.filter.bits)
   // An id is never used again, so a late answer can't be taken for another search's.
   claim every id, _ in @errands { Int(id) < @searches_begun }
+  // Hints and searches never change the catalog.
+  claim every method except [add_title, remove_title] { identical(@catalog, old @catalog) }
   // Until it's collected, a search is never dropped, or given another title, budget or start.
   claim every method except [collect] {
     every id, was in old @errands {
@@ -60,6 +62,9 @@ pub type Library {
 pub fn Library.new(name: Str, shape: Shape) -> Library { Library { catalog: Catalog(name, shape) } }
 
 pub fn Library.name(self) -> Str { @catalog.owner }
+
+// A search that began here and hasn't been collected.
+pub spec fn Library.search(self, id: SearchId) -> Search? { @errands.get(id)?.search }
 
 pub fn Library.add_neighbor(edit self, name: Str) {
   @neighbors.add(name)

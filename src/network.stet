@@ -2,7 +2,8 @@
 // some, and drops those for a library that's offline.
 import random
 import ./bloom { Shape, Title }
-import ./library { Envelope, Library }
+import ./catalog { Confirmation }
+import ./library { Envelope, Library, SearchId }
 import ./neighbors { Name, Neighbor }
 import ./search { Search }
 
@@ -76,6 +77,37 @@ spec fn is_genuine(envelope: Envelope, libraries: Map<Name, Library>) -> Bool {
   }
 }
 
+// Whether the library that a confirmation names really has its title.
+spec fn is_held(confirmation: Confirmation, libraries: Map<Name, Library>) -> Bool {
+  libraries.get(confirmation.holder) is some(holder)
+    and holder.catalog.titles.has(confirmation.title)
+}
+
+spec fn Network.carries_no_false_find(self) -> Bool {
+  every envelope in @in_flight {
+    if envelope.message is :answer(_, :held(confirmation)) { is_held(confirmation, @libraries) }
+  }
+}
+
+// Whether a reading room has a search for this title with this budget, and no false find for it.
+spec fn Network.has_search(self, home: Name, id: SearchId, title: Title, budget: Size) -> Bool {
+  @libraries.get(home) is some(library)
+    and library.search(id) is some(search)
+    and search.home == home
+    and search.title == title
+    and search.budget == budget
+    and if search.status is :found(_, confirmation) { is_held(confirmation, @libraries) }
+}
+
+// Whether what has happened since `before` has lost no search, and brought no false find.
+spec fn Network.is_faithful_to(self, before: Network) -> Bool {
+  if before.carries_no_false_find() {
+    @carries_no_false_find() and every home: Name, id: SearchId, title: Title, budget: Size {
+      if before.has_search(home, id, title, budget) { @has_search(home, id, title, budget) }
+    }
+  }
+}
+
 pub fn Network.new(shape: Shape, loss: LossPercent, seed: Int) -> Network {
   Network { shape, loss, rng: random.new(~seed), search_rng: random.new(seed) }
 }
@@ -145,13 +177,34 @@ pub fn Network.exchange_hints(edit self) {
 
 // Runs a search to its end. Its wait for an answer runs out once nothing is left in flight.
 pub fn Network.search(edit self, home: Name, title: Title, budget: Size) -> Search {
-  require @is_online(home)
+  require @is_online(home), @in_flight.is_empty()
+  claim result.home == home and result.title == title and result.budget == budget
+  claim result.status is not :asking(_) and has_same_layout(@libraries, old @libraries)
+
+  // Nobody is sent to a library that doesn't have the book.
+  claim if result.status is :found(route, _) {
+    @libraries.get(route.library) is some(holder) and holder.catalog.titles.has(title)
+  }
 
   (id, question) = @libraries[home].begin_search(title, budget)
+  prove @has_search(home, id, title, budget)
   @send(question)
   loop {
+    invariant has_same_layout(@libraries, old @libraries)
+    invariant @carries_no_false_find() and @has_search(home, id, title, budget)
+
     @deliver_all()
-    if @libraries[home].collect(id) is some(ended) { return ended }
+    prove @has_search(home, id, title, budget)
+    if @libraries[home].collect(id) is some(ended) {
+      prove if ended.status is :found(route, confirmation) {
+        confirmation.holder == route.library
+          and confirmation.title == title
+          and is_held(confirmation, @libraries)
+      }
+
+      return ended
+    }
+
     @send(@libraries[home].time_out(id))
   }
 }
@@ -179,6 +232,8 @@ fn Network.share_hints(edit self, name: Str) {
 fn Network.send(edit self, take outgoing: Envelope?) {
   proved require if outgoing is some(envelope) { is_genuine(envelope, @libraries) }
   claim identical(@libraries, old @libraries)
+  claim identical(@in_flight, old @in_flight)
+    or (old outgoing is some(envelope) and identical(@in_flight, old @in_flight + [envelope]))
 
   envelope = take outgoing else return
   if not @libraries[envelope.sender()].neighbors.by_name.has(envelope.recipient()) {
@@ -195,12 +250,14 @@ fn Network.send(edit self, take outgoing: Envelope?) {
 
 fn Network.deliver_all(edit self) {
   claim has_same_layout(@libraries, old @libraries)
+  claim @is_faithful_to(old self)
 
   while not @in_flight.is_empty() { @deliver_one() }
 }
 
 fn Network.deliver_one(edit self) {
   claim has_same_layout(@libraries, old @libraries)
+  claim @is_faithful_to(old self)
 
   envelope = @in_flight.swap_remove(@rng.below(@in_flight.size))
   recipient: Name = envelope.recipient()
