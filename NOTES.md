@@ -8,6 +8,9 @@
 - **Which visits are wasted?** We say those that aren't on the route to the holder, and so all of
   them if the book isn't found.
 - **One holder, or all of them?** We stop at the first one that confirms.
+- **How far away is a holder?** We give the length of the route that the search took. If hints are
+  out of date, that can be "2 hops away" for a neighbor. The alternative is to give the shortest way
+  among the leads that the search saw, which wouldn't match its trail.
 
 ## Rules that must always hold
 1. I'm only told that a book is found after its holder has checked its real catalog for that title.

@@ -51,6 +51,19 @@ test "hints spread before they're paused" with scenarios {
   })
 }
 
+test "with old hints, a find's distance is its route's, even if there's a shorter way"
+    with scenarios {
+  // Emma moves from A to its neighbor C. Both of A's leads are echoes of its own copy, and B's wins
+  // the tie.
+  lines = "library C\nlink A, C\nlink B, C\nadd A: Emma\npause hints\nremove A: Emma\nadd C: Emma\n"
+  with_tool(() => {
+    expect outcomes(lines + "find A: Emma\nresume hints\nfind A: Emma") == [
+      "Found at C, 2 hops away. 2 visits, 0 wasted.",
+      "Found at C, 1 hop away. 1 visit, 0 wasted.",
+    ]
+  })
+}
+
 test "a second pause leaves hints paused" with scenarios {
   with_tool(() => {
     expect outcomes("pause hints\npause hints\nadd B: Emma\nfind A: Emma")

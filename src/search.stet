@@ -61,7 +61,8 @@ pub type Search {
   claim if @status is :asking(prospect) {
     every hops in 1..prospect.hinted { not has_lead(@chart, @home, hops) }
   }
-  // None of the leads that were given would have come to the holder in fewer hops.
+  // The route is no longer than any way to the holder was hinted to be. With old hints, one of
+  // those ways may still be shorter than it was hinted, and than the route.
   claim if @status is :found(route, _) {
     every other: Route, hops: Hops {
       if other.library == route.library and other.follows_leads(@chart, @home, hops) {
