@@ -11,6 +11,9 @@
 - **How far away is a holder?** We give the length of the route that the search took. If hints are
   out of date, that can be "2 hops away" for a neighbor. The alternative is to give the shortest way
   among the leads that the search saw, which wouldn't match its trail.
+- **When are two titles the same?** We ignore case, spaces at either end, and how an accent was
+  typed. A doubled or no-break space inside a title counts, and case follows Unicode's default rules,
+  so Turkish "IŞIK" isn't "Işık". The alternative is looser matching, which could merge two books.
 
 ## Rules that must always hold
 1. I'm only told that a book is found after its holder has checked its real catalog for that title.
@@ -36,6 +39,7 @@
 - Repeating a `link`, `offline`, `online`, `pause hints` or `resume hints` changes nothing.
 - Library names have to be spelled as they were declared, in the same case.
 - An offline library's catalog can still change. A request there is reported as not searched.
+- A `#` later in a line is part of its name or title. So is a carriage return with no line feed.
 - A script with a mistake prints no report, only the first mistake and its line.
 - Control characters and direction marks in names and titles are printed as U+FFFD in the report,
   and escaped in a mistake's message.

@@ -1,6 +1,15 @@
-test "case, spacing and how an accent was typed don't change a title" {
+test "case, spaces at its ends and how an accent was typed don't change a title" {
   expect Title(" Les Misérables ") == Title("LES MISE\u{301}RABLES")
   expect Title("Emma") != Title("Emma 2")
+}
+
+test "case doesn't count in other alphabets either, apart from Turkish's two kinds of i" {
+  expect Title("Straße") == Title("STRASSE") and Title("Οδυσσέας") == Title("ΟΔΥΣΣΈΑΣ")
+  expect Title("Işık") != Title("IŞIK")
+}
+
+test "the spaces inside a title count" {
+  expect Title("War and Peace") != Title(each("War  and Peace", "War\u{a0}and Peace"))
 }
 
 test "an accent counts in a title, and so does its last letter, however long it is" {
