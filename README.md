@@ -49,7 +49,7 @@ A search ends in one of three ways:
 
 The last line says how full the filters are. Fuller ones give more false leads, and need more
 `--bits`. The exit code is 0 whether or not books are found, 1 for a mistake in the script, 2 for a
-bad option or unreadable input, and 3 if the output couldn't be written. If its reader stops early, as
+bad option or unreadable input, and 3 if the report couldn't be written. If its reader stops early, as
 `head` does, it ends quietly with 141.
 
 ## What's proved
@@ -69,7 +69,8 @@ when to exchange hints, or writing the report.
 - **Hints.** After any additions and removals, the hints that a library sends match every title that
   it still holds. They have just the bits of its catalog's filter, and of what its other neighbors
   told it, a hop further off. Each of its leads comes from a layer that matches the title, and every
-  neighbor whose hints match has a lead at the nearest such layer.
+  neighbor whose hints match has a lead at the nearest such layer. Working out new hints takes at
+  most six merges of filters for each neighbor.
 - **Exchanges.** When an exchange is over, every online library has the current hints of each online
   neighbor, however messages were lost or overtaken. So a title has a hint at every library that's
   up to three hops away through online libraries. That an exchange ends is only tested.
@@ -96,6 +97,8 @@ The proofs take a title's bits as given, and don't say which spellings are the s
   reach no more libraries than the budget allows, and a holder had the book when it was asked.
 - That a question is sent three times, how titles are compared, and how often a filter matches
   falsely.
+- That hints which haven't changed aren't sent again as new ones, without which an exchange wouldn't
+  end.
 - Reading scripts, each option with its default and limits, and the exit codes.
 
 That a library only sends to its neighbors is checked on every message, and that nothing is still in
@@ -105,4 +108,5 @@ flight is checked as each search begins.
 src/library.stet has the rules that each library follows, built on catalog, neighbors and search.
 src/reach.stet has the proofs that join those up. src/network.stet carries their messages, and
 src/session.stet drives it from a script. A script with 10,000 libraries, a million titles and
-100,000 requests takes about 4 seconds and 600 MB.
+100,000 requests takes about 4 seconds and 600 MB. Hints take about 1.5 bytes a link for each
+of `--bits`, so 2,000 links at the largest size need 3 GB.

@@ -12,7 +12,8 @@ pub Title is Equal
 
 pub fn Title.new(typed: Str) -> Title { Title { key: unicode.name_key(typed) } }
 
-// Hints are meant to be small, and these limits keep a typing slip from exhausting memory.
+// Hints are meant to be small. Each link keeps six filters, so a large network can run out of
+// memory within these limits.
 pub type BitCount = Int where 1 <= it <= 1_048_576
 pub type HashCount = Int where 1 <= it <= 32
 

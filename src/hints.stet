@@ -102,8 +102,8 @@ pub fn Hints.nearest(self, pattern: [Size]) -> Hops? {
 }
 
 pub fn Hints.has_same_bits(self, other: Hints) -> Bool {
-  // No change is overlooked. That none is imagined is only tested: it would cost a needless
-  // edition.
+  // No change is overlooked. That none is imagined is only tested, and matters as much: each
+  // needless edition would prompt another, so an exchange would never end.
   claim if result {
     every bit: Int {
       @one_hop.has(bit) == other.one_hop.has(bit)
