@@ -187,7 +187,6 @@ pub fn Network.search(edit self, home: Name, title: Title, budget: Size) -> Sear
   }
 
   (id, question) = @libraries[home].begin_search(title, budget)
-  prove @has_search(home, id, title, budget)
   @send(question)
   loop {
     invariant has_same_layout(@libraries, old @libraries)
@@ -195,15 +194,7 @@ pub fn Network.search(edit self, home: Name, title: Title, budget: Size) -> Sear
 
     @deliver_all()
     prove @has_search(home, id, title, budget)
-    if @libraries[home].collect(id) is some(ended) {
-      prove if ended.status is :found(route, confirmation) {
-        confirmation.holder == route.library
-          and confirmation.title == title
-          and is_held(confirmation, @libraries)
-      }
-
-      return ended
-    }
+    if @libraries[home].collect(id) is some(ended) { return ended }
 
     @send(@libraries[home].time_out(id))
   }
