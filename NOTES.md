@@ -12,8 +12,9 @@
   out of date, that can be "2 hops away" for a neighbor. The alternative is to give the shortest way
   among the leads that the search saw, which wouldn't match its trail.
 - **When are two titles the same?** We ignore case, spaces at either end, and how an accent was
-  typed. A doubled or no-break space inside a title counts, and case follows Unicode's default rules,
-  so Turkish "IŞIK" isn't "Işık". The alternative is looser matching, which could merge two books.
+  typed. A doubled or no-break space inside a title counts, and case follows Unicode's default
+  rules, so Turkish "IŞIK" isn't "Işık". The alternative is looser matching, which could merge two
+  books.
 
 ## Rules that must always hold
 1. I'm only told that a book is found after its holder has checked its real catalog for that title.

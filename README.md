@@ -49,8 +49,8 @@ A search ends in one of three ways:
 
 The last line says how full the filters are. Fuller ones give more false leads, and need more
 `--bits`. The exit code is 0 whether or not books are found, 1 for a mistake in the script, 2 for a
-bad option or unreadable input, and 3 if the report couldn't be written. If its reader stops early, as
-`head` does, it ends quietly with 141.
+bad option or unreadable input, and 3 if the report couldn't be written. If its reader stops early,
+as `head` does, it ends quietly with 141.
 
 ## What's proved
 The proofs cover the libraries' rules, the exchange of hints and what a search on the network
@@ -61,8 +61,8 @@ when to exchange hints, or writing the report.
   end of its route. A library answers a question from its catalog as it is then, and confirms just
   the titles that it holds. The search stops at the first one that confirms. Whatever is lost, a
   search on the network is for the title and budget that were asked for, and only ends as found at a
-  library that really has the book. A wait that runs out uses up one of a visit's tries, or after the
-  last records that there was no answer.
+  library that really has the book. A wait that runs out uses up one of a visit's tries, or after
+  the last records that there was no answer.
 - **Routes.** Every route in a trail starts at the reading room, goes along leads that the libraries
   on it gave, and is no longer than it was hinted to be. A find's route is the last visit's, or is
   empty if the book is on the reading room's own shelves.
