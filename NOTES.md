@@ -1,20 +1,9 @@
 # Notes
 
 ## Open questions about the spec
-- **May a search go further than the hints see?** We say no. It stays within three hops of the
-  reading room, so "out of leads" says nothing about a copy that's four hops away.
-- **What is a visit?** We count each library that a search asks, whether or not it answers. The
-  reading room's own catalog is free, and so are passing a message on and backing out of a lead.
-- **Which visits are wasted?** We say those that aren't on the route to the holder, and so all of
-  them if the book isn't found.
-- **One holder, or all of them?** We stop at the first one that confirms.
-- **How far away is a holder?** We give the length of the route that the search took. If hints are
-  out of date, that can be "2 hops away" for a neighbor. The alternative is to give the shortest way
-  among the leads that the search saw, which wouldn't match its trail.
-- **When are two titles the same?** We ignore case, spaces at either end, and how an accent was
-  typed. A doubled or no-break space inside a title counts, and case follows Unicode's default
-  rules, so Turkish "IŞIK" isn't "Işık". The alternative is looser matching, which could merge two
-  books.
+- **How old is a loan that came from a waiting list?** We date it from when the copy was lent, so
+  `return` first ends any loan that the room got while it waited. The alternative is to date it from
+  its `borrow`.
 
 ## Rules that must always hold
 1. I'm only told that a book is found after its holder has checked its real catalog for that title.
@@ -23,11 +12,27 @@
 4. "Gave up" means that the budget is spent and a lead is left. "Out of leads" means that none is
    left, so a larger budget wouldn't have helped.
 5. A search follows the nearest hint first. With up-to-date hints, enough budget and no lost
-   messages, it finds the nearest copy within three hops of online libraries, however many false
-   leads it meets.
+   messages, it finds the nearest free copy within three hops of online libraries, however many
+   false leads it meets.
 6. Late, repeated or lost messages never leave a library with old hints once an exchange is over.
+7. A library only lends a free copy, and the copies that it has out are exactly the unreturned loans
+   that the report shows, however messages are lost, late or repeated.
+8. No copy sits free while someone waits for it at that library, and nobody jumps the line.
+9. A script with no `copies`, `borrow` or `return` prints the report that it did before there were
+   loans.
 
 ## Other rules
+- A search stays within three hops of the reading room, so "out of leads" says nothing about a copy
+  that's four hops away.
+- A visit is a library that a search asks, whether or not it answers. The reading room's own catalog
+  is free, and so are passing a message on and backing out of a lead.
+- A visit is wasted unless it's on the route to the holder, so all are if the book isn't found.
+- A search stops at the first holder that confirms a free copy.
+- A holder's distance is the length of the route that the search took. If hints are out of date,
+  that can be "2 hops away" for a neighbor.
+- Titles are compared without case, spaces at either end, or how an accent was typed. A doubled or
+  no-break space inside a title counts, and case follows Unicode's default rules, so Turkish "IŞIK"
+  isn't "Işık".
 - "Nearest" is counted from the reading room: the hops so far plus the hops that the hint promises.
   In a tie, the link that was declared first wins.
 - A question is sent three times before its library counts as not answering, and that's one visit.
@@ -35,8 +40,21 @@
 - Hints are sent until they arrive, so `--loss` affects searches but leaves no hint out of date.
 - Which of a search's messages are lost depends on `--seed` and the searches before it, and not on
   how many hints were sent.
-- A catalog has titles and not copies. Adding a title twice changes nothing, and one `remove` takes
-  it away. Removing a title that isn't held is a mistake in the script.
+- `add` gives a new title one copy, and leaves a held title alone. `remove` takes away all copies.
+  Removing a title that isn't held is a mistake in the script, even if copies of it are still out.
+- Loans outlast `copies` and `remove`, and count against copies that are added later. Free copies
+  are those owned less those out, and never below zero.
+- Loans change no hint, and a borrowed book doesn't join the borrower's catalog.
+- A `borrow` makes just the search that `find` would. Only then is a copy taken or a list joined, so
+  a visit with no answer takes nothing.
+- All else that loans need goes by van, which arrives once, before the next line of the script. It
+  costs no visit, and `--loss`, offline libraries and paused hints don't affect it.
+- Each `borrow` is another reader, so a room may have several loans and waits for one title. A wait
+  stays at its library until it's served or canceled, even if a copy comes free elsewhere.
+- `return` with no loan isn't a mistake, and doesn't end a wait.
+- A sentence about a loan spells the title as the line that caused it does.
+- The totals have a line for loans if the script has a `borrow`, even one that wasn't searched.
+- A count of copies is plain digits, with no sign or commas.
 - Repeating a `link`, `offline`, `online`, `pause hints` or `resume hints` changes nothing.
 - Library names have to be spelled as they were declared, in the same case.
 - An offline library's catalog can still change. A request there is reported as not searched.
