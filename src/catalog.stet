@@ -1,10 +1,12 @@
-// The titles that one library really holds, with a Bloom filter of them.
+// The titles that one library really holds and its copies of each, with a Bloom filter of them.
 import ./bloom { CountingFilter, Shape, Title }
+
+pub type Copies = Int where 1 <= it <= 1_000_000
 
 pub type Catalog {
   pub readonly owner: Text,
   pub readonly shape: Shape,
-  pub readonly titles: Set<Title> = Set(),
+  pub readonly titles: Map<Title, Copies> = Map(),
   pub readonly filter: CountingFilter = CountingFilter(),
 }
   claim every bit: Int { @filter.uses(bit) == times_used(bit, @titles.keys(), @shape) }
@@ -15,13 +17,25 @@ spec fn times_used(bit: Int, titles: [Title], shape: Shape) -> Int {
 
 pub fn Catalog.new(owner: Str, shape: Shape) -> Catalog { Catalog { owner, shape } }
 
-// Does nothing if the catalog already has the title.
+// How many copies the library owns, whether or not they're on loan.
+pub fn Catalog.copies(self, title: Title) -> Size { @titles.get(title) else 0 }
+
+// Gives a new title one copy. Does nothing if the catalog already has the title.
 pub fn Catalog.add(edit self, title: Title) {
   claim every other: Title {
     @titles.has(other) == (other == title or (old @titles).has(other))
   }
 
-  if @titles.add(title) { @filter.add(@shape.pattern(title)) }
+  if not @titles.has(title) { @set_copies(title, 1) }
+}
+
+// Adds the title if it's new.
+pub fn Catalog.set_copies(edit self, title: Title, copies: Copies) {
+  claim every other: Title {
+    @copies(other) == if other == title { copies } else { (old self).copies(other) }
+  }
+
+  if @titles.put(title, copies) is none { @filter.add(@shape.pattern(title)) }
 }
 
 // Returns false if the catalog doesn't have the title.
@@ -31,7 +45,7 @@ pub fn Catalog.remove(edit self, title: Title) -> Bool {
     @titles.has(other) == (other != title and (old @titles).has(other))
   }
 
-  if not @titles.swap_remove(title) { return false }
+  if @titles.swap_remove(title) is none { return false }
   @filter.remove(@shape.pattern(title))
   true
 }

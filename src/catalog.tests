@@ -1,7 +1,7 @@
 // With so few titles and bits, titles often share a bit.
 type Book = Int where 0 <= it <= 5
 type FewBits = Int where 1 <= it <= 12
-type Change = add(Book) | remove(Book)
+type Change = add(Book) | set_copies(Book, Copies) | remove(Book)
 
 fn title_of(book: Int) -> Title { Title("book {book}") }
 
@@ -10,20 +10,25 @@ test "the filter always has just the bits of the titles that are held" (
   changes: List<Change>,
 ) {
   shape = Shape { bits, hashes: 3 }
-  var catalog = Catalog("Brill", shape), held = Set<Int>()
+  var catalog = Catalog("Brill", shape), held = Map<Int, Int>()
   for change in changes {
     match change {
       :add(book) => {
         catalog.add(title_of(book))
-        held.add(book)
+        if not held.has(book) { held[book] = 1 }
       }
-      :remove(book) => expect catalog.remove(title_of(book)) == held.swap_remove(book)
+      :set_copies(book, copies) => {
+        catalog.set_copies(title_of(book), copies)
+        held[book] = copies
+      }
+      :remove(book) => expect catalog.remove(title_of(book)) == (held.swap_remove(book) is not none)
     }
 
     needed = held.keys().flat_map(book => shape.pattern(title_of(book)))
     expect catalog.filter.bits.list() == Set.of(needed).keys().sorted()
     for book in 0..=5 {
       expect (catalog.confirm(title_of(book)) is not none) == held.has(book)
+      expect catalog.copies(title_of(book)) == (held.get(book) else 0)
     }
   }
 }

@@ -3,7 +3,7 @@
 part reach
 
 import ./bloom { Shape, Title }
-import ./catalog { Catalog, no_hint_is_erased }
+import ./catalog { Catalog, Copies, no_hint_is_erased }
 import ./chart { Route, points_to, route_is_a_lead }
 import ./hints { max_hops }
 import ./neighbors { Edition, Name, Neighbors }
@@ -45,7 +45,9 @@ pub type Library {
   // An id is never used again, so a late answer can't be taken for another search's.
   claim every id, _ in @errands { Int(id) < @searches_begun }
   // Hints and searches never change the catalog.
-  claim every method except [add_title, remove_title] { identical(@catalog, old @catalog) }
+  claim every method except [add_title, set_copies, remove_title] {
+    identical(@catalog, old @catalog)
+  }
   // Until it's collected, a search is never dropped, or given another title, budget or start.
   claim every method except [collect] {
     every id, was in old @errands {
@@ -77,6 +79,11 @@ pub fn Library.add_title(edit self, title: Title) {
   }
 
   @catalog.add(title)
+  @needs_revision = true
+}
+
+pub fn Library.set_copies(edit self, title: Title, copies: Copies) {
+  @catalog.set_copies(title, copies)
   @needs_revision = true
 }
 
@@ -120,7 +127,7 @@ pub fn Library.share_hints(edit self) -> List<Envelope> {
 
   // Whatever was removed before, the hints that are sent match every title that's still held.
   claim every envelope in result {
-    envelope.message is :hints(edition) and every title in @catalog.titles {
+    envelope.message is :hints(edition) and every title, _ in @catalog.titles {
       bloom.matches(edition.hints.one_hop, @catalog.shape.pattern(title))
     }
   }
@@ -130,7 +137,7 @@ pub fn Library.share_hints(edit self) -> List<Envelope> {
     @needs_revision = false
   }
 
-  prove every title in @catalog.titles {
+  prove every title, _ in @catalog.titles {
     bloom.matches(@catalog.filter.bits, @catalog.shape.pattern(title))
   } by {
     no_hint_is_erased(@catalog, title)

@@ -9,9 +9,11 @@ import ./session { Session }
 
 // Finds books in nearby libraries by following their hints. Reads a script from FILE, or from
 // standard input, with one of these on each line:
-//   library NAME         add NAME: TITLE      offline NAME    pause hints
-//   link NAME, NAME      remove NAME: TITLE   online NAME     resume hints
-//   budget VISITS        find NAME: TITLE     # a comment
+//   library NAME      add NAME: TITLE             find NAME: TITLE
+//   link NAME, NAME   copies NAME, COUNT: TITLE
+//   offline NAME      remove NAME: TITLE
+//   online NAME       pause hints                 budget VISITS
+//   # a comment       resume hints
 data Options {
   file: cli.FileOrDash?,
   budget: Size = 10,      // the visits that a search may make, until a budget line

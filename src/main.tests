@@ -201,6 +201,7 @@ test "every line that names a library refuses an unknown one" with scenarios {
     "link A, Z",
     "link Z, A",
     "add Z: Kim",
+    "copies Z, 2: Kim",
     "remove Z: Kim",
     "find Z: Kim",
     "offline Z",

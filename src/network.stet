@@ -2,7 +2,7 @@
 // some, and drops those for a library that's offline.
 import random
 import ./bloom { Shape, Title }
-import ./catalog { Confirmation }
+import ./catalog { Confirmation, Copies }
 import ./library { Envelope, Library, SearchId }
 import ./neighbors { Name, Neighbor }
 import ./search { Search }
@@ -129,6 +129,11 @@ pub fn Network.link(edit self, first: Name, second: Name) {
 pub fn Network.add_title(edit self, name: Name, title: Title) {
   @stirred.add(name)
   @libraries[name].add_title(title)
+}
+
+pub fn Network.set_copies(edit self, name: Name, title: Title, copies: Copies) {
+  @stirred.add(name)
+  @libraries[name].set_copies(title, copies)
 }
 
 // Returns false if the library doesn't hold the title.

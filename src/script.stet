@@ -1,5 +1,6 @@
 // The lines of a script, which describes the libraries and what happens to them.
 import unicode
+import ./catalog { Copies }
 import ./neighbors { Name }
 
 // A title is kept as it was typed, for the report.
@@ -7,6 +8,7 @@ pub type Statement =
   | library(Name)
   | link(Name, Name)
   | add(Name, title: Text)
+  | copies(Name, Copies, title: Text)
   | remove(Name, title: Text)
   | find(Name, title: Text)
   | offline(Name)
@@ -37,6 +39,8 @@ pub fn parse(line: [u8]) -> Statement? {
       (name, title) = parse_name_and_title(rest) else fail expected("add NAME: TITLE")
       :add(name, title)
     }
+    "copies" =>
+      parse_copies(rest) else fail expected("copies NAME, COUNT: TITLE, with 1 to 1000000 copies")
     "remove" => {
       (name, title) = parse_name_and_title(rest) else fail expected("remove NAME: TITLE")
       :remove(name, title)
@@ -50,8 +54,9 @@ pub fn parse(line: [u8]) -> Statement? {
     "budget" => :budget(parse_size(rest) else fail expected("budget VISITS, from 0 to 2^56"))
     "pause" => if rest == "hints" { :pause_hints } else { fail expected("pause hints") }
     "resume" => if rest == "hints" { :resume_hints } else { fail expected("resume hints") }
-    else =>
-      fail expected("library, link, add, remove, find, offline, online, budget, pause or resume")
+    else => fail expected(
+      "library, link, add, copies, remove, find, offline, online, budget, pause or resume"
+    )
   }
 }
 
@@ -67,11 +72,24 @@ fn parse_two_names(text: Str) -> (Name, Name)? {
   (try parse_name(first), try parse_name(try second))
 }
 
-// Only the first colon separates them, so a title may have more.
-fn parse_name_and_title(text: Str) -> (Name, Text)? {
-  (name, rest) = text.cut(':')
+// Returns what comes before a title, and the title. Only the first colon separates them, so a title
+// may have more.
+fn cut_title(text: Str) -> (Str, Str)? {
+  (before, rest) = text.cut(':')
   title = unicode.trim(try rest)
-  if title.is_empty() { none } else { (try parse_name(name), title) }
+  if title.is_empty() { none } else { (before, title) }
+}
+
+fn parse_name_and_title(text: Str) -> (Name, Text)? {
+  (name, title) = try cut_title(text)
+  (try parse_name(name), title)
+}
+
+fn parse_copies(text: Str) -> Statement? {
+  (name, rest) = text.cut(',')
+  (count, title) = try cut_title(try rest)
+  copies = try Copies.of(try unicode.trim(count).parse_digits(10))
+  :copies(try parse_name(name), copies, title)
 }
 
 fn parse_size(text: Str) -> Size? { Size.of(try text.parse_digits(10)) }

@@ -2,6 +2,9 @@ test "each kind of line" {
   expect parse("library Little Snoring") == :library("Little Snoring")
   expect parse("  link\tLittle Snoring ,Brill ") == :link("Little Snoring", "Brill")
   expect parse("add Brill: 2001: A Space Odyssey") == :add("Brill", "2001: A Space Odyssey")
+  expect parse("copies Brill,1:Eats, Shoots") == :copies("Brill", 1, "Eats, Shoots")
+  expect parse("copies Old Brill , 1000000 : Dune: II")
+    == :copies("Old Brill", 1_000_000, "Dune: II")
   expect parse("remove Brill:Eats, Shoots #2") == :remove("Brill", "Eats, Shoots #2")
   expect parse("find Brill: Emma") == :find("Brill", "Emma")
   expect parse("offline Brill") == :offline("Brill")
@@ -21,6 +24,17 @@ test "a malformed line is a mistake" {
     "link A, B, C",
     "add A",
     "add A: ",
+    "copies A: Kim",
+    "copies A: Kim, 2: Kim",
+    "copies A, 2",
+    "copies A, 2: ",
+    "copies , 2: Kim",
+    "copies A, : Kim",
+    "copies A, 0: Kim",
+    "copies A, +2: Kim",
+    "copies A, 1,000: Kim",
+    "copies A, 1000001: Kim",
+    "copies A, 99999999999999999999: Kim",
     "find : Kim",
     "offline",
     "budget -1",
@@ -39,5 +53,9 @@ expect parse("link A B") fails Mistake { message: "expected link NAME, NAME" }
 expect parse([0xff]) fails Mistake { message: "the line isn't UTF-8" }
 
 test "no line makes the parser panic" (rest: Text) {
-  _ = parse(each("", "library ", "link ", "add ", "budget ") + rest) catch Mistake(_) { none }
+  _ = parse(
+    each("", "library ", "link ", "add ", "copies ", "copies A, ", "budget ") + rest
+  ) catch Mistake(_) {
+    none
+  }
 }

@@ -43,6 +43,10 @@ fn Session.run(edit self, statement: Statement) {
       @check_declared(name)
       @network.add_title(name, Title(title))
     }
+    :copies(name, copies, title) => {
+      @check_declared(name)
+      @network.set_copies(name, Title(title), copies)
+    }
     :remove(name, title) => {
       @check_declared(name)
       if not @network.remove_title(name, Title(title)) {

@@ -13,7 +13,8 @@ type Model {
   // Each link is here in both directions, in the order declared, with what its first library last
   // heard from its second.
   heard: Map<(Text, Text), Layers> = Map(),
-  holdings: Set<(Text, Text)> = Set(),
+  // How many copies each library owns of each book.
+  holdings: Map<(Text, Text), Int> = Map(),
   closed: Set<Text> = Set(),
   is_paused: Bool = false,
   lines: List<Text> = [],
@@ -31,7 +32,8 @@ fn Model.run(edit self, statement: Statement) {
     :link(first, second) => for pair in [(first, second), (second, first)] {
       if not @heard.has(pair) { @heard[pair] = no_layers() }
     }
-    :add(name, title) => @holdings.add((name, title.lower_ascii()))
+    :add(name, title) => _ = @holdings.get_or_insert((name, title.lower_ascii()), 1)
+    :copies(name, copies, title) => @holdings[(name, title.lower_ascii())] = copies
     :remove(name, title) => @holdings.swap_remove((name, title.lower_ascii()))
     :find(name, title) => @find(name, title)
     :offline(name) => @closed.add(name)
@@ -51,7 +53,7 @@ fn Model.spread_hints(edit self) {
       if @closed.has(hearer) or @closed.has(giver) { continue }
       var bits = Set<Int>()
       if layer == 0 {
-        for (holder, book) in @holdings {
+        for (holder, book), _ in @holdings {
           if holder == giver { bits.add_all(@bits_of(book)) }
         }
       } else {
@@ -220,7 +222,9 @@ fn draw_script(seed: Int) -> List<Statement> {
       0..=2 => if name != other { statements.push(:link(name, other)) }
       3..=5 => {
         held.add((name, title.lower_ascii()))
-        statements.push(:add(name, title))
+        statements.push(
+          if rng.below(3) == 0 { :copies(name, 1 + rng.below(3), title) } else { :add(name, title) }
+        )
       }
       6..=7 => if not held.is_empty() {
         (holder, book) = pick(edit rng, held.keys())
@@ -251,6 +255,7 @@ fn line_of(statement: Statement) -> Text {
     :library(name) => "library {name}"
     :link(first, second) => "link {first}, {second}"
     :add(name, title) => "add {name}: {title}"
+    :copies(name, copies, title) => "copies {name}, {copies}: {title}"
     :remove(name, title) => "remove {name}: {title}"
     :find(name, title) => "find {name}: {title}"
     :offline(name) => "offline {name}"
