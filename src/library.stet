@@ -1,12 +1,13 @@
 // The rules that each library follows. A library knows only its own catalog and what it has been
 // sent, and it acts by returning envelopes for its neighbors.
-part reach
+part lending, reach
 
 import ./bloom { Shape, Title }
 import ./catalog { Catalog, Copies, no_hint_is_erased }
 import ./chart { Route, points_to, route_is_a_lead }
 import ./hints { max_hops }
 import ./neighbors { Edition, Name, Neighbors }
+import ./queues { Queues }
 import ./search { Answer, Search }
 
 // How many times a question is sent before the library that it's for counts as silent.
@@ -37,6 +38,7 @@ pub type Library {
   pub readonly catalog: Catalog,
   pub readonly neighbors: Neighbors = Neighbors(),
   pub readonly needs_revision: Bool = false,
+  pub readonly loans: Loans = Loans {},
   errands: Map<SearchId, Errand> = Map(),
   searches_begun: Int = 0,
 }
@@ -162,7 +164,7 @@ pub fn Library.receive(edit self, take envelope: Envelope) -> Envelope? {
       and identical(passed.message, (old envelope).message)
   }
 
-  // A question is answered from the catalog and hints as they are now, by the way that it came.
+  // A question is answered from the catalog, loans and hints as they are now, by the way it came.
   claim if (old envelope).is_at_end() and (old envelope).message is :question(id, title) {
     result is some(reply)
       and reply.stops == (old envelope).stops.reversed()
@@ -228,33 +230,39 @@ pub fn Library.receive(edit self, take envelope: Envelope) -> Envelope? {
   }
 }
 
-// Whether an answer is true to the catalog and, if the title isn't in it, to the hints that were
-// heard.
+// Whether an answer is true to the catalog and the loans and, if no copy is free, to the hints that
+// were heard.
 pub spec fn Library.would_answer(self, title: Title, answer: Answer) -> Bool {
   match answer {
-    :held(confirmation) => @catalog.titles.has(title)
+    :held(confirmation) => @has_free_copy(title)
       and confirmation.holder == @catalog.owner
       and confirmation.title == title
+    :on_loan(leads) =>
+      @has_all_on_loan(title) and @neighbors.has_leads(@catalog.shape.pattern(title), leads)
     :not_here(leads) =>
       not @catalog.titles.has(title) and @neighbors.has_leads(@catalog.shape.pattern(title), leads)
   }
 }
 
 fn Library.look_up(self, title: Title) -> Answer {
-  claim (result is :held(_)) == @catalog.titles.has(title)
+  claim (result is :held(_)) == @has_free_copy(title)
   claim @would_answer(title, result)
 
-  if @catalog.confirm(title) is some(confirmation) { return :held(confirmation) }
-  :not_here(@neighbors.leads(@catalog.shape.pattern(title)))
+  match @catalog.confirm(title) {
+    some(confirmation) if @has_free_copy(title) => :held(confirmation)
+    some(_) => :on_loan(@neighbors.leads(@catalog.shape.pattern(title)))
+    none => :not_here(@neighbors.leads(@catalog.shape.pattern(title)))
+  }
 }
 
-// Whether a search began from this library's catalog and hints.
+// Whether a search began from this library's catalog, loans and hints.
 spec fn Library.gave_own_answer(self, search: Search) -> Bool {
-  if @catalog.titles.has(search.title) {
+  if @has_free_copy(search.title) {
     search.status is :found(_, _) and search.trail.is_empty()
   } else {
     search.chart.get(search.home) is some(leads)
       and @neighbors.has_leads(@catalog.shape.pattern(search.title), leads)
+      and search.is_on_loan_at_home == @catalog.titles.has(search.title)
   }
 }
 

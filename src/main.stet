@@ -10,7 +10,7 @@ import ./session { Session }
 // Finds books in nearby libraries by following their hints. Reads a script from FILE, or from
 // standard input, with one of these on each line:
 //   library NAME      add NAME: TITLE             find NAME: TITLE
-//   link NAME, NAME   copies NAME, COUNT: TITLE
+//   link NAME, NAME   copies NAME, COUNT: TITLE   borrow NAME: TITLE
 //   offline NAME      remove NAME: TITLE
 //   online NAME       pause hints                 budget VISITS
 //   # a comment       resume hints

@@ -204,6 +204,7 @@ test "every line that names a library refuses an unknown one" with scenarios {
     "copies Z, 2: Kim",
     "remove Z: Kim",
     "find Z: Kim",
+    "borrow Z: Kim",
     "offline Z",
     "online Z",
   )
@@ -243,4 +244,20 @@ test "a damaged script gives a report or a mistake" (position: u16, new_byte: u8
   }
 
   expect session.finish().contains("request")
+}
+
+fn expect_report(lines: Str, report: Str, arguments: Str = "") {
+  with_tool(() => {
+    expect run_command(arguments, input: lines) == CommandResult { stdout: report }
+  })
+}
+
+test "a bad count is a mistake, and the loans before it aren't reported" with scenarios {
+  lines = "library Brill\nadd Brill: Emma\nborrow Brill: Emma\ncopies Brill, 0: Emma\n"
+  with_tool(() => {
+    expect run_command("", input: lines) == CommandResult {
+      exit_code: 1,
+      stderr: "reading-room: line 4: expected copies NAME, COUNT: TITLE, with 1 to 1000000 copies\n",
+    }
+  })
 }

@@ -1,5 +1,6 @@
 // A simulated network of libraries. It carries envelopes between neighbors in a random order, loses
-// some, and drops those for a library that's offline.
+// some, and drops those for a library that's offline. Books go by van, which reaches any library,
+// and never loses or repeats a delivery.
 import random
 import ./bloom { Shape, Title }
 import ./catalog { Confirmation, Copies }
@@ -203,6 +204,17 @@ pub fn Network.search(edit self, home: Name, title: Title, budget: Size) -> Sear
 
     @send(@libraries[home].time_out(id))
   }
+}
+
+// Makes just the search that `search` would, and then sends the van for the copy that it found.
+pub fn Network.borrow(edit self, home: Name, title: Title, budget: Size) -> Search {
+  ended = @search(home, title, budget)
+  if ended.status is :found(route, _) {
+    @libraries[route.library].lend(title)
+    @libraries[home].accept_loan(route.library, title)
+  }
+
+  ended
 }
 
 fn Network.share_hints(edit self, name: Str) {

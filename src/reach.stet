@@ -48,11 +48,11 @@ pub spec fn Library.answered_if_asked(self, search: Search) -> Bool {
   }
 }
 
-// A search never runs out of leads while there's a way to a copy, and never settles for a copy
+// A search never runs out of leads while there's a way to a free copy, and never settles for a copy
 // that's further off. Libraries off the way may be silent, or give any leads at all.
 pub proof fn nearest_copy_is_not_missed(search: Search, way: [Library]) {
-  require is_way_to_copy(way, search.title)
-  require every library in way[..way.size - 1] { not library.catalog.titles.has(search.title) }
+  require is_way_to_copy(way, search.title), way[way.size - 1].has_free_copy(search.title)
+  require every library in way[..way.size - 1] { not library.has_free_copy(search.title) }
   require way[0].catalog.owner == search.home and way[0].gave_own_answer(search)
   require every library in way[1..] {
     library.catalog.owner != search.home and library.answered_if_asked(search)

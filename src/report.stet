@@ -1,4 +1,4 @@
-// Puts searches into words, and adds them up.
+// Puts searches and loans into words, and adds them up.
 import printf
 import unicode
 import ./chart { Route }
@@ -6,6 +6,11 @@ import ./hints { Hops }
 import ./neighbors { Name }
 import ./network { Network }
 import ./search { Search, Visit }
+
+pub table Purpose | asking: Str      | success: Str {
+  find            | "asks for"       | "Found at"
+  borrow          | "asks to borrow" | "Borrowed from"
+}
 
 pub type Report {
   text: Text = "",
@@ -16,25 +21,28 @@ pub type Report {
   visits: Int = 0,
   wasted: Int = 0,
   unanswered: Int = 0,
+  has_borrow: Bool = false,
+  loans: Int = 0,
 }
 
 pub fn Report.new() -> Report { Report {} }
 
 // `title` is the search's title as it was typed.
-pub fn Report.add_search(edit self, title: Str, search: Search) {
-  @add_heading(search.home, title)
+pub fn Report.add_search(edit self, purpose: Purpose, title: Str, search: Search) {
+  @add_heading(purpose, search.home, title)
   @add_table(trail_rows(search))
 
   outcome = match search.status {
     :found(route, confirmation) => {
       @found += 1
+      if purpose is :borrow { @loans += 1 }
       distance = if route.via.is_empty() {
         "on its own shelves"
       } else {
         "{route.via.size.with_noun("hop")} away"
       }
 
-      "Found at {confirmation.holder}, {distance}."
+      "{purpose.success} {confirmation.holder}, {distance}."
     }
     :gave_up => {
       @gave_up += 1
@@ -53,14 +61,22 @@ pub fn Report.add_search(edit self, title: Str, search: Search) {
   @wasted += wasted
   @unanswered += unanswered
   @add_line("  {outcome} {visit_counts(search.trail.size, wasted, unanswered)}.")
-  @add_line("")
+  if purpose is :find
+      and search.status is not :found(_, _)
+      and search.first_on_loan() is some(holder) {
+    @add_line("  On loan at {holder}.")
+  }
 }
 
-pub fn Report.add_offline_request(edit self, home: Name, title: Str) {
+pub fn Report.add_offline_request(edit self, purpose: Purpose, home: Name, title: Str) {
   @not_searched += 1
-  @add_heading(home, title)
+  @add_heading(purpose, home, title)
   @add_line("  Not searched: {home} is offline.")
-  @add_line("")
+}
+
+// Call this after each line of the script. If it printed anything, a blank line follows.
+pub fn Report.end_paragraph(edit self) {
+  if not @text.is_empty() and not @text.ends_with("\n\n") { @add_line("") }
 }
 
 // Adds the totals, and how full the network's hints are, and returns the whole report.
@@ -71,6 +87,10 @@ pub fn Report.finish(edit self, network: Network) -> Text {
   if @not_searched > 0 { outcomes += ", {@not_searched.with_commas()} not searched" }
   @add_line("{requests.with_noun("request")}: {outcomes}.")
   @add_line("{visit_counts(@visits, @wasted, @unanswered)}.")
+  if @has_borrow {
+    @add_line("Loans: {@loans.with_commas()} made, 0 returned, 0 waiting.")
+  }
+
   @add_line(
     "Hints of {network.shape.bits.with_noun("bit")} are {percent_full(network, 1)}% full at one hop, "
       + "{percent_full(network, 2)}% at two and {percent_full(network, 3)}% at three."
@@ -78,8 +98,9 @@ pub fn Report.finish(edit self, network: Network) -> Text {
   @text
 }
 
-fn Report.add_heading(edit self, home: Name, title: Str) {
-  @add_line("{home} asks for \"{title}\"")
+fn Report.add_heading(edit self, purpose: Purpose, home: Name, title: Str) {
+  if purpose is :borrow { @has_borrow = true }
+  @add_line("{home} {purpose.asking} \"{title}\"")
 }
 
 // The table would leave direction marks out, so they're replaced first, as on any other line.
@@ -133,6 +154,7 @@ fn turning_point(previous: Route, next: Route) -> Name? {
 fn describe_answer(visit: Visit) -> Text {
   match visit.answer {
     some(:held(_)) => "has it"
+    some(:on_loan(_)) => "on loan"
     some(:not_here(_)) => "not here"
     none => "no answer"
   }

@@ -15,10 +15,14 @@ test "a trail shows where the search backed out, and which visits were wasted" {
   network.take_offline("Brill")
 
   var report = Report()
-  report.add_search("Emma", network.search("Ashford", Title("Emma"), 9))
-  report.add_search("Emma", network.search("Cray", Title("Emma"), 1))
-  report.add_search("Kim", network.search("Dent", Title("Kim"), 1))
-  report.add_offline_request("Brill", "Kim")
+  report.add_search(:find, "Emma", network.search("Ashford", Title("Emma"), 9))
+  report.end_paragraph()
+  report.add_search(:find, "Emma", network.search("Cray", Title("Emma"), 1))
+  report.end_paragraph()
+  report.add_search(:find, "Kim", network.search("Dent", Title("Kim"), 1))
+  report.end_paragraph()
+  report.add_offline_request(:find, "Brill", "Kim")
+  report.end_paragraph()
   expect report.finish(network) == """
     Ashford asks for "Emma"
       1  Ashford > Brill        hinted at 1 hop   no answer  wasted
@@ -48,7 +52,7 @@ test "a trail shows where the search backed out, and which visits were wasted" {
 
 test "a title can't send control characters to the terminal" {
   var report = Report()
-  report.add_offline_request("Brill", "\u{1b}[2J")
+  report.add_offline_request(:find, "Brill", "\u{1b}[2J")
   expect not report.text.has('\u{1b}')
 }
 
@@ -65,8 +69,8 @@ fn report_with(mark: Str) -> Text {
   network.exchange_hints()
 
   var report = Report()
-  report.add_search(title, network.search(home, Title(title), 2))
-  report.add_offline_request(home, title)
+  report.add_search(:find, title, network.search(home, Title(title), 2))
+  report.add_offline_request(:find, home, title)
   report.finish(network)
 }
 

@@ -7,6 +7,7 @@ test "each kind of line" {
     == :copies("Old Brill", 1_000_000, "Dune: II")
   expect parse("remove Brill:Eats, Shoots #2") == :remove("Brill", "Eats, Shoots #2")
   expect parse("find Brill: Emma") == :find("Brill", "Emma")
+  expect parse("borrow Brill: Emma") == :borrow("Brill", "Emma")
   expect parse("offline Brill") == :offline("Brill")
   expect parse("online Brill") == :online("Brill")
   expect parse("budget 0") == :budget(0)
@@ -36,6 +37,7 @@ test "a malformed line is a mistake" {
     "copies A, 1000001: Kim",
     "copies A, 99999999999999999999: Kim",
     "find : Kim",
+    "borrow A",
     "offline",
     "budget -1",
     "budget 99999999999999999999",

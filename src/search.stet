@@ -8,8 +8,8 @@ import ./chart {
 import ./hints { Hops }
 import ./neighbors { Lead, Name }
 
-// What a library says once it has checked its catalog.
-pub type Answer = held(Confirmation) | not_here(List<Lead>)
+// What a library says once it has checked its catalog. `held` means that a copy is free.
+pub type Answer = held(Confirmation) | on_loan(List<Lead>) | not_here(List<Lead>)
 
 // `answer` is none if the library was offline, or the messages were lost.
 pub data Visit { route: Route, hinted: Hops, answer: Answer? }
@@ -20,6 +20,7 @@ pub type Search {
   pub readonly home: Name,
   pub readonly title: Title,
   pub readonly budget: Size,
+  pub readonly is_on_loan_at_home: Bool,
   pub readonly trail: List<Visit>,
   pub readonly status: Status,
   pub readonly chart: Chart,
@@ -45,7 +46,11 @@ pub type Search {
   // The chart has every lead that a visit gave, and no library but those visited and the home.
   claim every visit in @trail {
     @chart.get(visit.route.library) is some(charted)
-      and if visit.answer is some(:not_here(leads)) { charted == leads } else { charted.is_empty() }
+      and if visit.answer is some(:on_loan(leads) | :not_here(leads)) {
+        charted == leads
+      } else {
+        charted.is_empty()
+      }
   }
   claim @chart.has(@home) and @chart.size == @trail.size + 1
   claim every name, _ in @chart {
@@ -82,7 +87,7 @@ pub type Search {
       route.via.is_empty() and route.library == @home
     }
   }
-  // A search ends as found at the first library that has the title.
+  // A search ends as found at the first library that has a free copy.
   claim every index, visit in @trail {
     if visit.answer is some(:held(_)) { index == @trail.size - 1 and @status is :found(_, _) }
   }
@@ -92,17 +97,19 @@ pub fn Search.new(home: Name, title: Title, budget: Size, own_answer: Answer) ->
   require is_from(own_answer, home, title)
   claim result.home == home and result.title == title and result.budget == budget
   claim result.trail.is_empty()
-  claim if own_answer is :not_here(leads) { result.chart.get(home) == leads }
+  claim if own_answer is :on_loan(leads) | :not_here(leads) { result.chart.get(home) == leads }
+  claim result.is_on_loan_at_home == (own_answer is :on_loan(_))
   claim (result.status is :found(_, _)) == (own_answer is :held(_))
 
   var chart = Chart()
   chart[home] = leads_in(own_answer)
   status: Status = match own_answer {
     :held(confirmation) => :found(Route { via: [], library: home }, confirmation)
-    :not_here(_) => next_status(chart, home, budget)
+    :on_loan(_) | :not_here(_) => next_status(chart, home, budget)
   }
 
-  Search { home, title, budget, trail: [], status, chart }
+  is_on_loan_at_home = own_answer is :on_loan(_)
+  Search { home, title, budget, is_on_loan_at_home, trail: [], status, chart }
 }
 
 // Whether this would be the answer to the visit that's under way.
@@ -114,11 +121,12 @@ pub spec fn Search.is_waiting_for(self, library: Name, answer: Answer) -> Bool {
     }
 }
 
-// Whether this is the same request as `was`, begun from the same leads.
+// Whether this is the same request as `was`, begun from the same answer.
 pub spec fn Search.is_same_request(self, was: Search) -> Bool {
   @home == was.home
     and @title == was.title
     and @budget == was.budget
+    and @is_on_loan_at_home == was.is_on_loan_at_home
     and @chart.get(@home) == was.chart.get(was.home)
 }
 
@@ -180,6 +188,12 @@ pub fn Search.end_visit(edit self, library: Name, answer: Answer?) -> Bool {
   true
 }
 
+// The first library that had all its copies on loan, counting the reading room's own shelves first.
+pub fn Search.first_on_loan(self) -> Name? {
+  if @is_on_loan_at_home { return @home }
+  @trail.first_where(visit => visit.answer is some(:on_loan(_)))?.route.library
+}
+
 // A visit is wasted unless it's on the way to the holder.
 pub fn Search.is_wasted(self, visit: Visit) -> Bool {
   not (@status is :found(route, _) and route.stops().has(visit.route.library))
@@ -201,5 +215,5 @@ fn is_from(answer: Answer?, library: Name, title: Title) -> Bool {
 }
 
 fn leads_in(answer: Answer?) -> List<Lead> {
-  if answer is some(:not_here(leads)) { leads } else { [] }
+  if answer is some(:on_loan(leads) | :not_here(leads)) { leads } else { [] }
 }

@@ -2,7 +2,7 @@
 import ./bloom { Title }
 import ./neighbors { Name }
 import ./network { Network }
-import ./report { Report }
+import ./report { Purpose, Report }
 import ./script { Mistake, Statement }
 
 pub type Session {
@@ -16,6 +16,7 @@ pub fn Session.new(take network: Network, budget: Size) -> Session { Session { n
 
 pub fn Session.run_line(edit self, line: [u8]) {
   if script.parse(line) is some(statement) { @run(statement) }
+  @report.end_paragraph()
 }
 
 // Returns the report on all the requests.
@@ -55,7 +56,11 @@ fn Session.run(edit self, statement: Statement) {
     }
     :find(name, title) => {
       @check_declared(name)
-      @find(name, title)
+      @request(:find, name, title)
+    }
+    :borrow(name, title) => {
+      @check_declared(name)
+      @request(:borrow, name, title)
     }
     :offline(name) => {
       @check_declared(name)
@@ -75,14 +80,19 @@ fn Session.run(edit self, statement: Statement) {
   }
 }
 
-fn Session.find(edit self, home: Name, title: Str) {
+fn Session.request(edit self, purpose: Purpose, home: Name, title: Str) {
   if not @network.is_online(home) {
-    @report.add_offline_request(home, title)
+    @report.add_offline_request(purpose, home, title)
     return
   }
 
   @catch_up()
-  @report.add_search(title, @network.search(home, Title(title), @budget))
+  search = match purpose {
+    :find => @network.search(home, Title(title), @budget)
+    :borrow => @network.borrow(home, Title(title), @budget)
+  }
+
+  @report.add_search(purpose, title, search)
 }
 
 // A script reads as if hints spread after every line. They're really exchanged only before a line

@@ -7,6 +7,8 @@ import ./bloom { Shape }
 // The bits at one, two and three hops.
 type Layers = [Set<Int>; 3]
 
+data Loan { lender: Text, room: Text, book: Text }
+
 type Model {
   shape: Shape,
   budget: Int,
@@ -15,6 +17,9 @@ type Model {
   heard: Map<(Text, Text), Layers> = Map(),
   // How many copies each library owns of each book.
   holdings: Map<(Text, Text), Int> = Map(),
+  // The loans that haven't been returned, oldest first.
+  loans: List<Loan> = [],
+  has_borrow: Bool = false,
   closed: Set<Text> = Set(),
   is_paused: Bool = false,
   lines: List<Text> = [],
@@ -27,6 +32,7 @@ type Model {
 fn no_layers() -> Layers { [Set(), Set(), Set()] }
 
 fn Model.run(edit self, statement: Statement) {
+  printed = @lines.size
   match statement {
     :library(_) => {}
     :link(first, second) => for pair in [(first, second), (second, first)] {
@@ -35,7 +41,8 @@ fn Model.run(edit self, statement: Statement) {
     :add(name, title) => _ = @holdings.get_or_insert((name, title.lower_ascii()), 1)
     :copies(name, copies, title) => @holdings[(name, title.lower_ascii())] = copies
     :remove(name, title) => @holdings.swap_remove((name, title.lower_ascii()))
-    :find(name, title) => @find(name, title)
+    :find(name, title) => @request(name, title, is_borrow: false)
+    :borrow(name, title) => @request(name, title, is_borrow: true)
     :offline(name) => @closed.add(name)
     :online(name) => @closed.swap_remove(name)
     :budget(visits) => @budget = visits
@@ -43,6 +50,7 @@ fn Model.run(edit self, statement: Statement) {
     :resume_hints => @is_paused = false
   }
 
+  if @lines.size > printed { @lines.push("") }
   if not @is_paused { @spread_hints() }
 }
 
@@ -110,47 +118,61 @@ fn Model.next_call(self, home: Text, book: Str, calls: [Call]) -> Call? {
   none
 }
 
-fn Model.find(edit self, home: Text, title: Text) {
-  @lines.push("{home} asks for \"{title}\"")
+fn Model.free_copies(self, name: Text, book: Text) -> Int {
+  out = @loans.count(loan => loan.lender == name and loan.book == book)
+  max((@holdings.get((name, book)) else 0) - out, 0)
+}
+
+fn Model.request(edit self, home: Text, title: Text, is_borrow: Bool) {
+  if is_borrow { @has_borrow = true }
+  @lines.push("{home} asks {if is_borrow { "to borrow" } else { "for" }} \"{title}\"")
   if @closed.has(home) {
     @outcomes.push("not searched")
-    @lines.append(["Not searched: {home} is offline.", ""])
+    @lines.push("Not searched: {home} is offline.")
     return
   }
 
   book = title.lower_ascii()
   var calls = List<Call>(), to_holder = List<Text>()
-  if @holdings.has((home, book)) { to_holder = [home] }
+  if @free_copies(home, book) > 0 { to_holder = [home] }
   while to_holder.is_empty() and calls.size < @budget {
     call = @next_call(home, book, calls) else break
-    if not @closed.has(call.library()) and @holdings.has((call.library(), book)) {
+    if not @closed.has(call.library()) and @free_copies(call.library(), book) > 0 {
       to_holder = call.stops
     }
 
     calls.push(call)
   }
 
-  @print_trail(calls, to_holder)
+  @print_trail(book, calls, to_holder)
+  found = if is_borrow { "Borrowed from" } else { "Found at" }
   (outcome, sentence) = match to_holder.size {
     0 if @next_call(home, book, calls) is none => ("out of leads", "Out of leads.")
     0 => ("gave up", "Gave up: the budget is spent, with a lead still untried.")
-    1 => ("found", "Found at {home}, on its own shelves.")
+    1 => ("found", "{found} {home}, on its own shelves.")
     else => {
       hops = to_holder.size - 1
-      ("found", "Found at {to_holder[hops]}, {hops.with_noun("hop")} away.")
+      ("found", "{found} {to_holder[hops]}, {hops.with_noun("hop")} away.")
     }
   }
 
   wasted = calls.count(call => not to_holder.has(call.library()))
   unanswered = calls.count(call => @closed.has(call.library()))
   @outcomes.push(outcome)
-  @lines.append(["{sentence} {tally(calls.size, wasted, unanswered)}", ""])
+  @lines.push("{sentence} {tally(calls.size, wasted, unanswered)}")
   @visits += calls.size
   @wasted += wasted
   @unanswered += unanswered
+
+  answered = ([home] + calls.map(call => call.library())).filter(name => not @closed.has(name))
+  if to_holder.last() is some(lender) {
+    if is_borrow { @loans.push(Loan { lender, room: home, book }) }
+  } else if answered.first_where(name => @holdings.has((name, book))) is some(lender) {
+    if not is_borrow { @lines.push("On loan at {lender}.") }
+  }
 }
 
-fn Model.print_trail(edit self, calls: [Call], to_holder: [Text]) {
+fn Model.print_trail(edit self, book: Text, calls: [Call], to_holder: [Text]) {
   var standing = List<Text>()
   for index, call in calls {
     // The search backs out a stop at a time, until it's on the way to the next library.
@@ -163,6 +185,8 @@ fn Model.print_trail(edit self, calls: [Call], to_holder: [Text]) {
       "no answer"
     } else if to_holder.last() == call.library() {
       "has it"
+    } else if @holdings.has((call.library(), book)) {
+      "on loan"
     } else {
       "not here"
     }
@@ -188,9 +212,15 @@ fn Model.report(self) -> List<Text> {
   var kinds: List<Text> = ["found", "gave up", "out of leads"]
   if @outcomes.has("not searched") { kinds.push("not searched") }
   counts = kinds.map(kind => "{@outcomes.count(outcome => outcome == kind)} {kind}")
-  @lines + [
+  var lines = @lines + [
     "{@outcomes.size.with_noun("request")}: {counts.join(", ")}.",
     tally(@visits, @wasted, @unanswered),
+  ]
+  if @has_borrow {
+    lines.push("Loans: {@loans.size} made, 0 returned, 0 waiting.")
+  }
+
+  lines + [
     "Hints of {@shape.bits.with_noun("bit")} are {@percent_full(0)}% full at one hop, "
       + "{@percent_full(1)}% at two and {@percent_full(2)}% at three.",
   ]
@@ -222,9 +252,7 @@ fn draw_script(seed: Int) -> List<Statement> {
       0..=2 => if name != other { statements.push(:link(name, other)) }
       3..=5 => {
         held.add((name, title.lower_ascii()))
-        statements.push(
-          if rng.below(3) == 0 { :copies(name, 1 + rng.below(3), title) } else { :add(name, title) }
-        )
+        statements.push(:add(name, title))
       }
       6..=7 => if not held.is_empty() {
         (holder, book) = pick(edit rng, held.keys())
@@ -250,6 +278,34 @@ fn draw_script(seed: Int) -> List<Statement> {
   statements
 }
 
+// Draws a script in which each `find` is followed by a run on a book that's been added.
+fn draw_lending_script(seed: Int) -> List<Statement> {
+  var rng = random.new(~seed), statements = List<Statement>()
+  var names = List<Text>(), added = List<(Text, Text)>()
+  for statement in draw_script(seed) {
+    statements.push(statement)
+    if statement is :library(name) { names.push(name) }
+    if statement is :add(name, title) { added.push((name, title)) }
+    if statement is not :find(_, _) or added.is_empty() { continue }
+
+    (holder, title) = pick(edit rng, added)
+    for _ in 0..rng.below(6) {
+      name = pick(edit rng, names + [holder])
+      statements.push(match rng.below(10) {
+        0 => :find(name, title)
+        1 => :copies(holder, 1 + rng.below(3), title)
+        else => :borrow(name, title)
+      })
+    }
+  }
+
+  statements
+}
+
+fn draw_either_script(seed: Int, has_loans: Bool) -> List<Statement> {
+  if has_loans { draw_lending_script(seed) } else { draw_script(seed) }
+}
+
 fn line_of(statement: Statement) -> Text {
   match statement {
     :library(name) => "library {name}"
@@ -258,6 +314,7 @@ fn line_of(statement: Statement) -> Text {
     :copies(name, copies, title) => "copies {name}, {copies}: {title}"
     :remove(name, title) => "remove {name}: {title}"
     :find(name, title) => "find {name}: {title}"
+    :borrow(name, title) => "borrow {name}: {title}"
     :offline(name) => "offline {name}"
     :online(name) => "online {name}"
     :budget(visits) => "budget {visits}"
@@ -272,7 +329,7 @@ test "a script's report is what it would be if hints spread after each line" (
 ) {
   shape = Shape { bits: small.bits, hashes: small.hashes }
   var session = Session(Network(shape, 0, seed), 5), model = Model { shape, budget: 5 }
-  for statement in draw_script(seed) {
+  for statement in draw_either_script(seed, has_loans: each(false, true)) {
     session.run_line(line_of(statement))
     model.run(statement)
   }
@@ -291,13 +348,13 @@ fn report_with_loss(statements: [Statement], seed: Int, is_eager: Bool) -> Text 
   session.finish()
 }
 
-fn expect_same_when_eager(seed: Int) {
-  statements = draw_script(seed)
+fn expect_same_when_eager(seed: Int, has_loans: Bool = false) {
+  statements = draw_either_script(seed, has_loans)
   expect report_with_loss(statements, seed, false) == report_with_loss(statements, seed, true)
 }
 
-fn expect_same_with_repeats(seed: Int) {
-  statements = draw_script(seed)
+fn expect_same_with_repeats(seed: Int, has_loans: Bool = false) {
+  statements = draw_either_script(seed, has_loans)
 
   // A repeat follows the next request, since that's where the next exchange is over.
   var repeated = List<Statement>(), last_change: Statement? = none
@@ -305,7 +362,7 @@ fn expect_same_with_repeats(seed: Int) {
     repeated.push(statement)
     match statement {
       :library(_) | :remove(_, _) => last_change = none
-      :find(_, _) => if last_change is some(change) { repeated.push(change) }
+      :find(_, _) | :borrow(_, _) => if last_change is some(change) { repeated.push(change) }
       else => last_change = statement
     }
   }
@@ -314,11 +371,11 @@ fn expect_same_with_repeats(seed: Int) {
 }
 
 test "with lost messages too, putting exchanges off changes no report" (seed: u32) {
-  expect_same_when_eager(seed)
+  expect_same_when_eager(seed, has_loans: each(false, true))
 }
 
 test "with lost messages too, repeating a line changes nothing" (seed: u32) {
-  expect_same_with_repeats(seed)
+  expect_same_with_repeats(seed, has_loans: each(false, true))
 }
 
 test "two scripts in which the hints that were sent once changed a search's luck" {
