@@ -30,3 +30,13 @@ pub fn Library.lend(edit self, title: Title) {
 pub fn Library.accept_loan(edit self, lender: Name, title: Title) {
   @loans.borrowed.push(title, lender)
 }
+
+// Ends this reading room's oldest loan of the title, and returns its lender.
+pub fn Library.end_loan(edit self, title: Title) -> Name? { @loans.borrowed.pop(title) }
+
+// Takes back a copy that this library lent.
+pub fn Library.take_back(edit self, title: Title) {
+  require @loans.copies_out(title) > 0
+
+  @loans.out[title] -= 1
+}

@@ -11,7 +11,7 @@ import ./session { Session }
 // standard input, with one of these on each line:
 //   library NAME      add NAME: TITLE             find NAME: TITLE
 //   link NAME, NAME   copies NAME, COUNT: TITLE   borrow NAME: TITLE
-//   offline NAME      remove NAME: TITLE
+//   offline NAME      remove NAME: TITLE          return NAME: TITLE
 //   online NAME       pause hints                 budget VISITS
 //   # a comment       resume hints
 data Options {

@@ -205,6 +205,7 @@ test "every line that names a library refuses an unknown one" with scenarios {
     "remove Z: Kim",
     "find Z: Kim",
     "borrow Z: Kim",
+    "return Z: Kim",
     "offline Z",
     "online Z",
   )
@@ -260,4 +261,81 @@ test "a bad count is a mistake, and the loans before it aren't reported" with sc
       stderr: "reading-room: line 4: expected copies NAME, COUNT: TITLE, with 1 to 1000000 copies\n",
     }
   })
+}
+
+test "a search goes on past a copy that's on loan, until it's returned" with scenarios {
+  lines = """
+    library Ashford
+    library Brill
+    library Cray
+    link Ashford, Brill
+    link Brill, Cray
+    add Brill: Emma
+    add Brill: Emma
+    add Cray: Emma
+    borrow Ashford: Emma
+    borrow Ashford: emma
+    find Ashford: Emma
+    return Ashford: EMMA
+    find Ashford: Emma
+    return Brill: Emma
+    """
+  report = """
+    Ashford asks to borrow "Emma"
+      1  Ashford > Brill  hinted at 1 hop  has it
+      Borrowed from Brill, 1 hop away. 1 visit, 0 wasted.
+
+    Ashford asks to borrow "emma"
+      1  Ashford > Brill         hinted at 1 hop   on loan
+      2  Ashford > Brill > Cray  hinted at 2 hops  has it
+      Borrowed from Cray, 2 hops away. 2 visits, 0 wasted.
+
+    Ashford asks for "Emma"
+      1  Ashford > Brill         hinted at 1 hop   on loan  wasted
+      2  Ashford > Brill > Cray  hinted at 2 hops  on loan  wasted
+      Out of leads. 2 visits, 2 wasted.
+      On loan at Brill.
+
+    Ashford returns "EMMA" to Brill.
+
+    Ashford asks for "Emma"
+      1  Ashford > Brill  hinted at 1 hop  has it
+      Found at Brill, 1 hop away. 1 visit, 0 wasted.
+
+    Brill has no loan of "Emma".
+
+    4 requests: 3 found, 0 gave up, 1 out of leads.
+    6 visits, 2 wasted.
+    Loans: 2 made, 1 returned, 0 waiting.
+    Hints of 8,192 bits are 0.0% full at one hop, 0.0% at two and 0.0% at three.
+
+    """
+  expect_report(lines, report)
+}
+
+test "a script with no borrow has no total of loans" with scenarios {
+  lines = """
+    library Ashford
+    library Brill
+    library Cray
+    link Ashford, Brill
+    link Brill, Cray
+    copies Cray, 1000000: Dune: Messiah
+    find Ashford: dune: messiah
+    return Ashford: Dune: Messiah
+    """
+  report = """
+    Ashford asks for "dune: messiah"
+      1  Ashford > Brill         hinted at 2 hops  not here
+      2  Ashford > Brill > Cray  hinted at 2 hops  has it
+      Found at Cray, 2 hops away. 2 visits, 0 wasted.
+
+    Ashford has no loan of "Dune: Messiah".
+
+    1 request: 1 found, 0 gave up, 0 out of leads.
+    2 visits, 0 wasted.
+    Hints of 8,192 bits are 0.0% full at one hop, 0.0% at two and 0.0% at three.
+
+    """
+  expect_report(lines, report)
 }

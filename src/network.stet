@@ -217,6 +217,13 @@ pub fn Network.borrow(edit self, home: Name, title: Title, budget: Size) -> Sear
   ended
 }
 
+// Takes a reading room's oldest loan of the title back to its lender, and returns that library.
+pub fn Network.return_copy(edit self, home: Name, title: Title) -> Name? {
+  lender = try @libraries[home].end_loan(title)
+  @libraries[lender].take_back(title)
+  lender
+}
+
 fn Network.share_hints(edit self, name: Str) {
   claim has_same_layout(@libraries, old @libraries)
 

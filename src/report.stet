@@ -23,6 +23,7 @@ pub type Report {
   unanswered: Int = 0,
   has_borrow: Bool = false,
   loans: Int = 0,
+  returns: Int = 0,
 }
 
 pub fn Report.new() -> Report { Report {} }
@@ -74,6 +75,16 @@ pub fn Report.add_offline_request(edit self, purpose: Purpose, home: Name, title
   @add_line("  Not searched: {home} is offline.")
 }
 
+// `lender` is none if the reading room had nothing to return.
+pub fn Report.add_return(edit self, home: Name, title: Str, lender: Name?) {
+  if lender is some(name) {
+    @returns += 1
+    @add_line("{home} returns \"{title}\" to {name}.")
+  } else {
+    @add_line("{home} has no loan of \"{title}\".")
+  }
+}
+
 // Call this after each line of the script. If it printed anything, a blank line follows.
 pub fn Report.end_paragraph(edit self) {
   if not @text.is_empty() and not @text.ends_with("\n\n") { @add_line("") }
@@ -88,7 +99,7 @@ pub fn Report.finish(edit self, network: Network) -> Text {
   @add_line("{requests.with_noun("request")}: {outcomes}.")
   @add_line("{visit_counts(@visits, @wasted, @unanswered)}.")
   if @has_borrow {
-    @add_line("Loans: {@loans.with_commas()} made, 0 returned, 0 waiting.")
+    @add_line("Loans: {@loans.with_commas()} made, {@returns.with_commas()} returned, 0 waiting.")
   }
 
   @add_line(

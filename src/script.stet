@@ -12,6 +12,7 @@ pub type Statement =
   | remove(Name, title: Text)
   | find(Name, title: Text)
   | borrow(Name, title: Text)
+  | return_copy(Name, title: Text)
   | offline(Name)
   | online(Name)
   | budget(Size)
@@ -54,13 +55,18 @@ pub fn parse(line: [u8]) -> Statement? {
       (name, title) = parse_name_and_title(rest) else fail expected("borrow NAME: TITLE")
       :borrow(name, title)
     }
+    "return" => {
+      (name, title) = parse_name_and_title(rest) else fail expected("return NAME: TITLE")
+      :return_copy(name, title)
+    }
     "offline" => :offline(parse_name(rest) else fail expected("offline NAME"))
     "online" => :online(parse_name(rest) else fail expected("online NAME"))
     "budget" => :budget(parse_size(rest) else fail expected("budget VISITS, from 0 to 2^56"))
     "pause" => if rest == "hints" { :pause_hints } else { fail expected("pause hints") }
     "resume" => if rest == "hints" { :resume_hints } else { fail expected("resume hints") }
     else => fail expected(
-      "library, link, add, copies, remove, find, borrow, offline, online, budget, pause or resume"
+      "library, link, add, copies, remove, find, borrow, return, "
+        + "offline, online, budget, pause or resume"
     )
   }
 }

@@ -8,6 +8,7 @@ test "each kind of line" {
   expect parse("remove Brill:Eats, Shoots #2") == :remove("Brill", "Eats, Shoots #2")
   expect parse("find Brill: Emma") == :find("Brill", "Emma")
   expect parse("borrow Brill: Emma") == :borrow("Brill", "Emma")
+  expect parse("return Brill: Emma") == :return_copy("Brill", "Emma")
   expect parse("offline Brill") == :offline("Brill")
   expect parse("online Brill") == :online("Brill")
   expect parse("budget 0") == :budget(0)
@@ -38,6 +39,7 @@ test "a malformed line is a mistake" {
     "copies A, 99999999999999999999: Kim",
     "find : Kim",
     "borrow A",
+    "return A:",
     "offline",
     "budget -1",
     "budget 99999999999999999999",

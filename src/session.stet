@@ -62,6 +62,10 @@ fn Session.run(edit self, statement: Statement) {
       @check_declared(name)
       @request(:borrow, name, title)
     }
+    :return_copy(name, title) => {
+      @check_declared(name)
+      @report.add_return(name, title, @network.return_copy(name, Title(title)))
+    }
     :offline(name) => {
       @check_declared(name)
       @catch_up()

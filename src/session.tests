@@ -19,6 +19,7 @@ type Model {
   holdings: Map<(Text, Text), Int> = Map(),
   // The loans that haven't been returned, oldest first.
   loans: List<Loan> = [],
+  returned: Int = 0,
   has_borrow: Bool = false,
   closed: Set<Text> = Set(),
   is_paused: Bool = false,
@@ -43,6 +44,7 @@ fn Model.run(edit self, statement: Statement) {
     :remove(name, title) => @holdings.swap_remove((name, title.lower_ascii()))
     :find(name, title) => @request(name, title, is_borrow: false)
     :borrow(name, title) => @request(name, title, is_borrow: true)
+    :return_copy(name, title) => @return_copy(name, title)
     :offline(name) => @closed.add(name)
     :online(name) => @closed.swap_remove(name)
     :budget(visits) => @budget = visits
@@ -172,6 +174,17 @@ fn Model.request(edit self, home: Text, title: Text, is_borrow: Bool) {
   }
 }
 
+fn Model.return_copy(edit self, room: Text, title: Text) {
+  oldest = @loans.find_where(loan => loan.room == room and loan.book == title.lower_ascii()) else {
+    @lines.push("{room} has no loan of \"{title}\".")
+    return
+  }
+
+  loan = @loans.remove(oldest)
+  @returned += 1
+  @lines.push("{room} returns \"{title}\" to {loan.lender}.")
+}
+
 fn Model.print_trail(edit self, book: Text, calls: [Call], to_holder: [Text]) {
   var standing = List<Text>()
   for index, call in calls {
@@ -217,7 +230,7 @@ fn Model.report(self) -> List<Text> {
     tally(@visits, @wasted, @unanswered),
   ]
   if @has_borrow {
-    lines.push("Loans: {@loans.size} made, 0 returned, 0 waiting.")
+    lines.push("Loans: {@loans.size + @returned} made, {@returned} returned, 0 waiting.")
   }
 
   lines + [
@@ -294,6 +307,7 @@ fn draw_lending_script(seed: Int) -> List<Statement> {
       statements.push(match rng.below(10) {
         0 => :find(name, title)
         1 => :copies(holder, 1 + rng.below(3), title)
+        2..=4 => :return_copy(name, title)
         else => :borrow(name, title)
       })
     }
@@ -315,6 +329,7 @@ fn line_of(statement: Statement) -> Text {
     :remove(name, title) => "remove {name}: {title}"
     :find(name, title) => "find {name}: {title}"
     :borrow(name, title) => "borrow {name}: {title}"
+    :return_copy(name, title) => "return {name}: {title}"
     :offline(name) => "offline {name}"
     :online(name) => "online {name}"
     :budget(visits) => "budget {visits}"
@@ -362,6 +377,7 @@ fn expect_same_with_repeats(seed: Int, has_loans: Bool = false) {
     repeated.push(statement)
     match statement {
       :library(_) | :remove(_, _) => last_change = none
+      :return_copy(_, _) => {}
       :find(_, _) | :borrow(_, _) => if last_change is some(change) { repeated.push(change) }
       else => last_change = statement
     }
