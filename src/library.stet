@@ -84,20 +84,22 @@ pub fn Library.add_title(edit self, title: Title) {
   @needs_revision = true
 }
 
-pub fn Library.set_copies(edit self, title: Title, copies: Copies) {
+// Returns the waiting rooms that it then lends to.
+pub fn Library.set_copies(edit self, title: Title, copies: Copies) -> List<Name> {
   @catalog.set_copies(title, copies)
   @needs_revision = true
+  @loans.serve_waiting(title, copies)
 }
 
-// Returns false if the library doesn't hold the title.
-pub fn Library.remove_title(edit self, title: Title) -> Bool {
-  claim result == (old @catalog).titles.has(title)
+// Returns the rooms whose waits it cancels, or none if the library doesn't hold the title.
+pub fn Library.remove_title(edit self, title: Title) -> List<Name>? {
+  claim (result is not none) == (old @catalog).titles.has(title)
   claim every other: Title {
     @catalog.titles.has(other) == (other != title and (old @catalog).titles.has(other))
   }
 
   @needs_revision = true
-  @catalog.remove(title)
+  if @catalog.remove(title) { @loans.waiting.pop_all(title) } else { none }
 }
 
 // Whether an envelope takes a neighbor the latest edition of its hints.

@@ -27,7 +27,7 @@ test "the holder answers from its catalog as it is when the question arrives" {
   expect ashford.collect(id) is none
 
   is_removed = each(true, false)
-  if is_removed { expect brill.remove_title(Title("Emma")) }
+  if is_removed { expect brill.remove_title(Title("Emma")) is some([]) }
   expect ashford.receive(sent(brill.receive(sent(question)))) is none
   expect ashford.collect(id) is some(ended) and (ended.status is :out_of_leads) == is_removed
 }

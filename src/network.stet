@@ -11,6 +11,9 @@ import ./search { Search }
 // If every message were lost, an exchange of hints would never end.
 pub type LossPercent = Int where 0 <= it <= 99
 
+// A reader's place on a library's waiting list, counted from 1.
+pub data Wait { library: Name, number: Size }
+
 pub type Network {
   pub readonly shape: Shape,
   pub readonly libraries: Map<Name, Library> = Map(),
@@ -132,13 +135,16 @@ pub fn Network.add_title(edit self, name: Name, title: Title) {
   @libraries[name].add_title(title)
 }
 
-pub fn Network.set_copies(edit self, name: Name, title: Title, copies: Copies) {
+// Returns the waiting rooms that the library then lends to.
+pub fn Network.set_copies(edit self, name: Name, title: Title, copies: Copies) -> List<Name> {
   @stirred.add(name)
-  @libraries[name].set_copies(title, copies)
+  served = @libraries[name].set_copies(title, copies)
+  deliver_copies(edit @libraries, name, title, served)
+  served
 }
 
-// Returns false if the library doesn't hold the title.
-pub fn Network.remove_title(edit self, name: Name, title: Title) -> Bool {
+// Returns the rooms whose waits are canceled, or none if the library doesn't hold the title.
+pub fn Network.remove_title(edit self, name: Name, title: Title) -> List<Name>? {
   @stirred.add(name)
   @libraries[name].remove_title(title)
 }
@@ -206,22 +212,39 @@ pub fn Network.search(edit self, home: Name, title: Title, budget: Size) -> Sear
   }
 }
 
-// Makes just the search that `search` would, and then sends the van for the copy that it found.
-pub fn Network.borrow(edit self, home: Name, title: Title, budget: Size) -> Search {
+// Makes just the search that `search` would, and then takes the copy that it found or joins a list.
+pub fn Network.borrow(edit self, home: Name, title: Title, budget: Size) -> (Search, Wait?) {
   ended = @search(home, title, budget)
-  if ended.status is :found(route, _) {
-    @libraries[route.library].lend(title)
-    @libraries[home].accept_loan(route.library, title)
-  }
-
-  ended
+  wait = @send_for_copy(ended)
+  (ended, wait)
 }
 
-// Takes a reading room's oldest loan of the title back to its lender, and returns that library.
-pub fn Network.return_copy(edit self, home: Name, title: Title) -> Name? {
+fn Network.send_for_copy(edit self, ended: Search) -> Wait? {
+  lender = if ended.status is :found(route, _) { route.library } else { try ended.first_on_loan() }
+  if @libraries[lender].lend_or_queue(ended.home, ended.title) is some(number) {
+    return Wait { library: lender, number }
+  }
+
+  deliver_copies(edit @libraries, lender, ended.title, [ended.home])
+  none
+}
+
+// Takes a reading room's oldest loan of the title back, if it has one. Returns the lender, and the
+// waiting rooms that it then lends to.
+pub fn Network.return_copy(edit self, home: Name, title: Title) -> (Name, List<Name>)? {
   lender = try @libraries[home].end_loan(title)
-  @libraries[lender].take_back(title)
-  lender
+  served = @libraries[lender].take_back(title)
+  deliver_copies(edit @libraries, lender, title, served)
+  (lender, served)
+}
+
+pub fn Network.open_waits(self) -> Int {
+  @libraries.map((_, library) => library.loans.waiting.total_length()).sum()
+}
+
+// Takes each of `rooms` the copy that it has been lent.
+fn deliver_copies(edit libraries: Map<Name, Library>, lender: Name, title: Title, rooms: [Name]) {
+  for room in rooms { libraries[room].accept_loan(lender, title) }
 }
 
 fn Network.share_hints(edit self, name: Str) {

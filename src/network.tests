@@ -71,7 +71,7 @@ test "a removed title's hints die out in a loop, however many messages are lost"
   network.add_title("C", Title("Emma"))
   network.exchange_hints()
   expect network.libraries["A"].neighbors.leads(roomy.pattern(Title("Emma"))).size == 2
-  expect network.remove_title("C", Title("Emma"))
+  expect network.remove_title("C", Title("Emma")) is some([])
   expect network.trail_to_emma() == " out of leads"
 }
 
@@ -157,7 +157,8 @@ fn County.change(edit self, edit network: Network, edit rng: random.Rng) {
       @holdings.add((name, book))
       network.add_title(name, Title(book))
     }
-    4..=6 => expect network.remove_title(name, Title(book)) == @holdings.swap_remove((name, book))
+    4..=6 => expect (network.remove_title(name, Title(book)) is not none)
+      == @holdings.swap_remove((name, book))
     7 => {
       @closed.add(name)
       network.take_offline(name)

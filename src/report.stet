@@ -4,7 +4,7 @@ import unicode
 import ./chart { Route }
 import ./hints { Hops }
 import ./neighbors { Name }
-import ./network { Network }
+import ./network { Network, Wait }
 import ./search { Search, Visit }
 
 pub table Purpose | asking: Str      | success: Str {
@@ -75,14 +75,28 @@ pub fn Report.add_offline_request(edit self, purpose: Purpose, home: Name, title
   @add_line("  Not searched: {home} is offline.")
 }
 
-// `lender` is none if the reading room had nothing to return.
-pub fn Report.add_return(edit self, home: Name, title: Str, lender: Name?) {
-  if lender is some(name) {
-    @returns += 1
-    @add_line("{home} returns \"{title}\" to {name}.")
-  } else {
-    @add_line("{home} has no loan of \"{title}\".")
+pub fn Report.add_wait(edit self, wait: Wait) {
+  @add_line("  Waiting at {wait.library}, number {wait.number.with_commas()} in line.")
+}
+
+pub fn Report.add_return(edit self, home: Name, title: Str, lender: Name) {
+  @returns += 1
+  @add_line("{home} returns \"{title}\" to {lender}.")
+}
+
+pub fn Report.add_no_loan(edit self, home: Name, title: Str) {
+  @add_line("{home} has no loan of \"{title}\".")
+}
+
+pub fn Report.add_served(edit self, lender: Name, title: Str, rooms: [Name]) {
+  @loans += rooms.size
+  for room in rooms {
+    @add_line("{lender} lends \"{title}\" to {room}, which was waiting.")
   }
+}
+
+pub fn Report.add_canceled(edit self, lender: Name, title: Str, rooms: [Name]) {
+  for room in rooms { @add_line("{lender} cancels {room}'s wait for \"{title}\".") }
 }
 
 // Call this after each line of the script. If it printed anything, a blank line follows.
@@ -99,7 +113,10 @@ pub fn Report.finish(edit self, network: Network) -> Text {
   @add_line("{requests.with_noun("request")}: {outcomes}.")
   @add_line("{visit_counts(@visits, @wasted, @unanswered)}.")
   if @has_borrow {
-    @add_line("Loans: {@loans.with_commas()} made, {@returns.with_commas()} returned, 0 waiting.")
+    @add_line(
+      "Loans: {@loans.with_commas()} made, {@returns.with_commas()} returned, "
+        + "{network.open_waits().with_commas()} waiting."
+    )
   }
 
   @add_line(

@@ -46,13 +46,14 @@ fn Session.run(edit self, statement: Statement) {
     }
     :copies(name, copies, title) => {
       @check_declared(name)
-      @network.set_copies(name, Title(title), copies)
+      @report.add_served(name, title, @network.set_copies(name, Title(title), copies))
     }
     :remove(name, title) => {
       @check_declared(name)
-      if not @network.remove_title(name, Title(title)) {
-        fail Mistake { message: "\"{name}\" doesn't hold \"{title}\"" }
-      }
+      canceled = @network.remove_title(name, Title(title))
+        else fail Mistake { message: "\"{name}\" doesn't hold \"{title}\"" }
+
+      @report.add_canceled(name, title, canceled)
     }
     :find(name, title) => {
       @check_declared(name)
@@ -64,7 +65,12 @@ fn Session.run(edit self, statement: Statement) {
     }
     :return_copy(name, title) => {
       @check_declared(name)
-      @report.add_return(name, title, @network.return_copy(name, Title(title)))
+      if @network.return_copy(name, Title(title)) is some((lender, served)) {
+        @report.add_return(name, title, lender)
+        @report.add_served(lender, title, served)
+      } else {
+        @report.add_no_loan(name, title)
+      }
     }
     :offline(name) => {
       @check_declared(name)
@@ -91,12 +97,13 @@ fn Session.request(edit self, purpose: Purpose, home: Name, title: Str) {
   }
 
   @catch_up()
-  search = match purpose {
-    :find => @network.search(home, Title(title), @budget)
+  (search, wait) = match purpose {
+    :find => (@network.search(home, Title(title), @budget), none)
     :borrow => @network.borrow(home, Title(title), @budget)
   }
 
   @report.add_search(purpose, title, search)
+  if wait is some(place) { @report.add_wait(place) }
 }
 
 // A script reads as if hints spread after every line. They're really exchanged only before a line

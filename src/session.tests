@@ -19,6 +19,8 @@ type Model {
   holdings: Map<(Text, Text), Int> = Map(),
   // The loans that haven't been returned, oldest first.
   loans: List<Loan> = [],
+  // The loans that readers are waiting for, longest wait first.
+  waits: List<Loan> = [],
   returned: Int = 0,
   has_borrow: Bool = false,
   closed: Set<Text> = Set(),
@@ -40,8 +42,16 @@ fn Model.run(edit self, statement: Statement) {
       if not @heard.has(pair) { @heard[pair] = no_layers() }
     }
     :add(name, title) => _ = @holdings.get_or_insert((name, title.lower_ascii()), 1)
-    :copies(name, copies, title) => @holdings[(name, title.lower_ascii())] = copies
-    :remove(name, title) => @holdings.swap_remove((name, title.lower_ascii()))
+    :copies(name, copies, title) => {
+      @holdings[(name, title.lower_ascii())] = copies
+      @serve(name, title)
+    }
+    :remove(name, title) => {
+      @holdings.swap_remove((name, title.lower_ascii()))
+      while @end_longest_wait(name, title) is some(wait) {
+        @lines.push("{name} cancels {wait.room}'s wait for \"{title}\".")
+      }
+    }
     :find(name, title) => @request(name, title, is_borrow: false)
     :borrow(name, title) => @request(name, title, is_borrow: true)
     :return_copy(name, title) => @return_copy(name, title)
@@ -170,7 +180,13 @@ fn Model.request(edit self, home: Text, title: Text, is_borrow: Bool) {
   if to_holder.last() is some(lender) {
     if is_borrow { @loans.push(Loan { lender, room: home, book }) }
   } else if answered.first_where(name => @holdings.has((name, book))) is some(lender) {
-    if not is_borrow { @lines.push("On loan at {lender}.") }
+    if is_borrow {
+      @waits.push(Loan { lender, room: home, book })
+      number = @waits.count(wait => wait.lender == lender and wait.book == book)
+      @lines.push("Waiting at {lender}, number {number} in line.")
+    } else {
+      @lines.push("On loan at {lender}.")
+    }
   }
 }
 
@@ -183,6 +199,20 @@ fn Model.return_copy(edit self, room: Text, title: Text) {
   loan = @loans.remove(oldest)
   @returned += 1
   @lines.push("{room} returns \"{title}\" to {loan.lender}.")
+  @serve(loan.lender, title)
+}
+
+fn Model.end_longest_wait(edit self, lender: Text, title: Text) -> Loan? {
+  book = title.lower_ascii()
+  @waits.remove(try @waits.find_where(wait => wait.lender == lender and wait.book == book))
+}
+
+fn Model.serve(edit self, lender: Text, title: Text) {
+  for _ in 0..@free_copies(lender, title.lower_ascii()) {
+    loan = @end_longest_wait(lender, title) else return
+    @loans.push(loan)
+    @lines.push("{lender} lends \"{title}\" to {loan.room}, which was waiting.")
+  }
 }
 
 fn Model.print_trail(edit self, book: Text, calls: [Call], to_holder: [Text]) {
@@ -230,7 +260,9 @@ fn Model.report(self) -> List<Text> {
     tally(@visits, @wasted, @unanswered),
   ]
   if @has_borrow {
-    lines.push("Loans: {@loans.size + @returned} made, {@returned} returned, 0 waiting.")
+    lines.push(
+      "Loans: {@loans.size + @returned} made, {@returned} returned, {@waits.size} waiting."
+    )
   }
 
   lines + [
