@@ -614,3 +614,20 @@ test "a visit with no answer takes no copy" with scenarios {
     """
   expect_report(lines, report, "--loss 50 --seed 4")
 }
+
+test "a loan from a list is as old as its lending, and a return ends no wait" with scenarios {
+  lines = "add B: Emma\nborrow B: Emma\nborrow A: Emma\nreturn A: Emma\n"
+    + "add A: Emma\nborrow A: Emma\nreturn B: Emma\nreturn A: Emma\nreturn A: Emma\n"
+  with_tool(() => {
+    report = run_command("", input: two_libraries + lines).stdout
+    expect report.contains("A has no loan of \"Emma\".")
+    expect report.contains("A returns \"Emma\" to A.\n\nA returns \"Emma\" to B.\n")
+  })
+}
+
+test "a borrow that isn't searched still brings the total of loans" with scenarios {
+  with_tool(() => {
+    expect run_command("", input: two_libraries + "add A: Emma\noffline A\nborrow A: Emma").stdout
+      .contains("\nLoans: 0 made, 0 returned, 0 waiting.\n")
+  })
+}

@@ -11,8 +11,8 @@ import ./search { Search }
 // If every message were lost, an exchange of hints would never end.
 pub type LossPercent = Int where 0 <= it <= 99
 
-// A reader's place on a library's waiting list, counted from 1.
-pub data Wait { library: Name, number: Size }
+// What a reader gets by asking to borrow: a library's copy, or a number in its line, or neither.
+pub type Booking = lent(Name) | waiting(Name, number: Size) | nothing
 
 pub type Network {
   pub readonly shape: Shape,
@@ -213,20 +213,25 @@ pub fn Network.search(edit self, home: Name, title: Title, budget: Size) -> Sear
 }
 
 // Makes just the search that `search` would, and then takes the copy that it found or joins a list.
-pub fn Network.borrow(edit self, home: Name, title: Title, budget: Size) -> (Search, Wait?) {
+pub fn Network.borrow(edit self, home: Name, title: Title, budget: Size) -> (Search, Booking) {
   ended = @search(home, title, budget)
-  wait = @send_for_copy(ended)
-  (ended, wait)
+  booking = @send_for_copy(ended)
+  (ended, booking)
 }
 
-fn Network.send_for_copy(edit self, ended: Search) -> Wait? {
-  lender = if ended.status is :found(route, _) { route.library } else { try ended.first_on_loan() }
+fn Network.send_for_copy(edit self, ended: Search) -> Booking {
+  lender = if ended.status is :found(route, _) {
+    route.library
+  } else {
+    ended.first_on_loan() else return :nothing
+  }
+
   if @libraries[lender].lend_or_queue(ended.home, ended.title) is some(number) {
-    return Wait { library: lender, number }
+    return :waiting(lender, number)
   }
 
   deliver_copies(edit @libraries, lender, ended.title, [ended.home])
-  none
+  :lent(lender)
 }
 
 // Takes a reading room's oldest loan of the title back, if it has one. Returns the lender, and the

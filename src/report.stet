@@ -4,7 +4,7 @@ import unicode
 import ./chart { Route }
 import ./hints { Hops }
 import ./neighbors { Name }
-import ./network { Network, Wait }
+import ./network { Booking, Network }
 import ./search { Search, Visit }
 
 pub table Purpose | asking: Str      | success: Str {
@@ -36,7 +36,6 @@ pub fn Report.add_search(edit self, purpose: Purpose, title: Str, search: Search
   outcome = match search.status {
     :found(route, confirmation) => {
       @found += 1
-      if purpose is :borrow { @loans += 1 }
       distance = if route.via.is_empty() {
         "on its own shelves"
       } else {
@@ -75,8 +74,13 @@ pub fn Report.add_offline_request(edit self, purpose: Purpose, home: Name, title
   @add_line("  Not searched: {home} is offline.")
 }
 
-pub fn Report.add_wait(edit self, wait: Wait) {
-  @add_line("  Waiting at {wait.library}, number {wait.number.with_commas()} in line.")
+pub fn Report.add_booking(edit self, booking: Booking) {
+  match booking {
+    :lent(_) => @loans += 1
+    :waiting(lender, number) =>
+      @add_line("  Waiting at {lender}, number {number.with_commas()} in line.")
+    :nothing => {}
+  }
 }
 
 pub fn Report.add_return(edit self, home: Name, title: Str, lender: Name) {

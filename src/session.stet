@@ -97,13 +97,14 @@ fn Session.request(edit self, purpose: Purpose, home: Name, title: Str) {
   }
 
   @catch_up()
-  (search, wait) = match purpose {
-    :find => (@network.search(home, Title(title), @budget), none)
-    :borrow => @network.borrow(home, Title(title), @budget)
+  match purpose {
+    :find => @report.add_search(purpose, title, @network.search(home, Title(title), @budget))
+    :borrow => {
+      (search, booking) = @network.borrow(home, Title(title), @budget)
+      @report.add_search(purpose, title, search)
+      @report.add_booking(booking)
+    }
   }
-
-  @report.add_search(purpose, title, search)
-  if wait is some(place) { @report.add_wait(place) }
 }
 
 // A script reads as if hints spread after every line. They're really exchanged only before a line

@@ -41,6 +41,18 @@ awk 'BEGIN {
 }' | (ulimit -t 15; "$PROGRAM") > out
 grep -qxF '600 requests: 600 found, 0 gave up, 0 out of leads.' out
 
+# 200,000 readers wait for one copy. Half are served by returns, and all but 1,000 of the rest by new
+# copies. That takes about one of the 15 seconds that it's allowed.
+awk 'BEGIN {
+  print "library A\nlibrary B\nlink A, B\nadd B: Emma"
+  for (i = 0; i <= 200000; i++) print "borrow A: Emma"
+  for (i = 0; i < 100000; i++) print "return A: Emma"
+  print "copies B, 99001: Emma\ncopies B, 1: Emma"
+  for (i = 0; i < 99000; i++) print "return A: Emma"
+}' | (ulimit -t 15; "$PROGRAM") > out
+grep -qxF '  Waiting at B, number 200,000 in line.' out
+grep -qxF 'Loans: 199,001 made, 199,000 returned, 1,000 waiting.' out
+
 # The largest values that the options allow.
 printf 'library A\nlibrary B\nlink A, B\nadd B: Emma\nfind A: Emma\n' |
   "$PROGRAM" --bits 1048576 --hashes 32 --budget 72057594037927936 > out
