@@ -631,3 +631,7 @@ test "a borrow that isn't searched still brings the total of loans" with scenari
       .contains("\nLoans: 0 made, 0 returned, 0 waiting.\n")
   })
 }
+
+test "--help shows the last of its lines of a script" with scenarios {
+  with_tool(() => { expect run_command("--help").stdout.contains("# a comment") })
+}
