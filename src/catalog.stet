@@ -26,6 +26,10 @@ pub fn Catalog.add(edit self, title: Title) {
     @titles.has(other) == (other == title or (old @titles).has(other))
   }
 
+  claim every other: Title {
+    @copies(other) == max((old self).copies(other), if other == title { 1 } else { 0 })
+  }
+
   if not @titles.has(title) { @set_copies(title, 1) }
 }
 

@@ -4,7 +4,7 @@ part of library
 
 pub type Loans {
   // How many copies this library has lent and not had back. They outlast the catalog's entry.
-  out: Map<Title, Size> = Map(),
+  pub readonly out: Map<Title, Size> = Map(),
   // The reading rooms that wait for this library's copies, longest wait first.
   pub readonly waiting: Queues = Queues(),
   // The lender of each copy that this reading room has, oldest loan first.
@@ -14,12 +14,37 @@ pub type Loans {
 pub fn Loans.copies_out(self, title: Title) -> Size { @out.get(title) else 0 }
 
 pub fn Library.has_free_copy(self, title: Title) -> Bool {
+  claim result
+    == (@catalog.titles.get(title) is some(owned) and owned - @loans.copies_out(title) >= 1)
+
   @loans.copies_out(title) < @catalog.copies(title)
 }
 
 // Whether the library holds the title, but has no copy of it free.
 pub fn Library.has_all_on_loan(self, title: Title) -> Bool {
   @catalog.titles.has(title) and not @has_free_copy(title)
+}
+
+// Whether every other title has the copies out and the list that it had.
+pub spec fn Loans.is_same_except(self, title: Title, was: Loans) -> Bool {
+  @waiting.is_same_except(title, was.waiting) and every other: Title {
+    other == title or @copies_out(other) == was.copies_out(other)
+  }
+}
+
+// Whether, once `returned` copies had come back, the front of the title's list was `rooms`, and
+// each has left it with a copy that was free.
+pub spec fn Library.has_served(
+  self,
+  rooms: [Name],
+  title: Title,
+  was: Loans,
+  returned: Int,
+) -> Bool {
+  was.waiting.names(title) == rooms + @loans.waiting.names(title)
+    and @loans.copies_out(title) == was.copies_out(title) - returned + rooms.size
+    and (rooms.is_empty() or @loans.copies_out(title) <= @catalog.copies(title))
+    and @loans.is_same_except(title, was)
 }
 
 // Lends a copy if one of the `owned` is free, and returns whether it did.
@@ -32,8 +57,19 @@ fn Loans.lend(edit self, title: Title, owned: Size) -> Bool {
 
 // Lends the free copies to the title's list, and returns the reading rooms that get them.
 fn Loans.serve_waiting(edit self, title: Title, owned: Size) -> List<Name> {
+  claim (old @waiting).names(title) == result + @waiting.names(title)
+  claim @copies_out(title) == (old self).copies_out(title) + result.size
+  claim result.is_empty() or @copies_out(title) <= owned
+  claim @waiting.names(title).is_empty() or @copies_out(title) >= owned
+  claim @is_same_except(title, old self) and identical(@borrowed, old @borrowed)
+
   var served = List<Name>()
   while @waiting.length(title) > 0 and @lend(title, owned) {
+    invariant (old @waiting).names(title) == served + @waiting.names(title)
+    invariant @copies_out(title) == (old self).copies_out(title) + served.size
+    invariant served.is_empty() or @copies_out(title) <= owned
+    invariant @is_same_except(title, old self) and identical(@borrowed, old @borrowed)
+
     served.push(@waiting.pop(title) else panic("the list isn't empty"))
   }
 
@@ -44,6 +80,19 @@ fn Loans.serve_waiting(edit self, title: Title, owned: Size) -> List<Name> {
 // taken the copy that this one found, so the shelf is checked again.
 pub fn Library.lend_or_queue(edit self, room: Name, title: Title) -> Size? {
   require @catalog.titles.has(title)
+  claim (result is none) == (old self).has_free_copy(title)
+  claim @loans.is_same_except(title, old @loans) and identical(@loans.borrowed, old @loans.borrowed)
+
+  // A newcomer goes to the back, and only gets a copy if nobody is waiting.
+  claim if result is some(number) {
+    @loans.waiting.names(title) == (old @loans).waiting.names(title) + [room]
+      and number == @loans.waiting.names(title).size
+      and @loans.copies_out(title) == (old @loans).copies_out(title)
+  } else {
+    (old @loans).waiting.names(title).is_empty()
+      and @loans.waiting.names(title).is_empty()
+      and @loans.copies_out(title) == (old @loans).copies_out(title) + 1
+  }
 
   if @loans.lend(title, @catalog.copies(title)) { return none }
   @loans.waiting.push(title, room)
@@ -61,6 +110,8 @@ pub fn Library.end_loan(edit self, title: Title) -> Name? { @loans.borrowed.pop(
 // Takes back a copy that this library lent. Returns the waiting rooms that it then lends to.
 pub fn Library.take_back(edit self, title: Title) -> List<Name> {
   require @loans.copies_out(title) > 0
+  claim @has_served(result, title, old @loans, returned: 1)
+  claim identical(@loans.borrowed, old @loans.borrowed)
 
   @loans.out[title] -= 1
   @loans.serve_waiting(title, @catalog.copies(title))

@@ -50,6 +50,25 @@ pub type Library {
   claim every method except [add_title, set_copies, remove_title] {
     identical(@catalog, old @catalog)
   }
+  // Nor do they lend a copy or change a list, however their messages are lost, late or repeated.
+  claim every method except [
+    set_copies,
+    remove_title,
+    lend_or_queue,
+    accept_loan,
+    end_loan,
+    take_back,
+  ] { identical(@loans, old @loans) }
+  // No loan leaves a library with more copies out than it owns.
+  claim every method {
+    every title: Title {
+      @loans.copies_out(title) <= max((old @loans).copies_out(title), @catalog.copies(title))
+    }
+  }
+  // Nobody waits while a copy is free, or for a title that isn't held.
+  claim every title: Title {
+    @loans.waiting.names(title).is_empty() or @has_all_on_loan(title)
+  }
   // Until it's collected, a search is never dropped, or given another title, budget or start.
   claim every method except [collect] {
     every id, was in old @errands {
@@ -86,6 +105,9 @@ pub fn Library.add_title(edit self, title: Title) {
 
 // Returns the waiting rooms that it then lends to.
 pub fn Library.set_copies(edit self, title: Title, copies: Copies) -> List<Name> {
+  claim @catalog.copies(title) == copies and @has_served(result, title, old @loans, returned: 0)
+  claim identical(@loans.borrowed, old @loans.borrowed)
+
   @catalog.set_copies(title, copies)
   @needs_revision = true
   @loans.serve_waiting(title, copies)
@@ -97,6 +119,11 @@ pub fn Library.remove_title(edit self, title: Title) -> List<Name>? {
   claim every other: Title {
     @catalog.titles.has(other) == (other != title and (old @catalog).titles.has(other))
   }
+
+  // The whole list is canceled in order, and the loans go on.
+  claim if result is some(canceled) { canceled == (old @loans).waiting.names(title) }
+  claim @loans.copies_out(title) == (old @loans).copies_out(title)
+  claim @loans.is_same_except(title, old @loans) and identical(@loans.borrowed, old @loans.borrowed)
 
   @needs_revision = true
   if @catalog.remove(title) { @loans.waiting.pop_all(title) } else { none }

@@ -247,9 +247,31 @@ pub fn Network.open_waits(self) -> Int {
   @libraries.map((_, library) => library.loans.waiting.total_length()).sum()
 }
 
+// Whether the libraries have the same catalogs, hints, copies out and lists as before.
+spec fn has_same_shelves(now: Map<Name, Library>, before: Map<Name, Library>) -> Bool {
+  every name: Name {
+    if before.get(name) is some(was) {
+      now.get(name) is some(library)
+        and identical(library.catalog, was.catalog)
+        and identical(library.neighbors, was.neighbors)
+        and library.needs_revision == was.needs_revision
+        and identical(library.loans.out, was.loans.out)
+        and identical(library.loans.waiting, was.loans.waiting)
+    } else {
+      not now.has(name)
+    }
+  }
+}
+
 // Takes each of `rooms` the copy that it has been lent.
 fn deliver_copies(edit libraries: Map<Name, Library>, lender: Name, title: Title, rooms: [Name]) {
-  for room in rooms { libraries[room].accept_loan(lender, title) }
+  claim has_same_shelves(libraries, old libraries)
+
+  for room in rooms {
+    invariant has_same_shelves(libraries, old libraries)
+
+    libraries[room].accept_loan(lender, title)
+  }
 }
 
 fn Network.share_hints(edit self, name: Str) {
