@@ -101,11 +101,18 @@ pub fn Library.lend_or_queue(edit self, room: Name, title: Title) -> Size? {
 
 // Records a copy that this reading room has been lent.
 pub fn Library.accept_loan(edit self, lender: Name, title: Title) {
+  claim @loans.borrowed.names(title) == (old @loans).borrowed.names(title) + [lender]
+  claim @loans.borrowed.is_same_except(title, old @loans.borrowed)
+
   @loans.borrowed.push(title, lender)
 }
 
 // Ends this reading room's oldest loan of the title, and returns its lender.
-pub fn Library.end_loan(edit self, title: Title) -> Name? { @loans.borrowed.pop(title) }
+pub fn Library.end_loan(edit self, title: Title) -> Name? {
+  claim result == (old @loans).borrowed.names(title).first()
+
+  @loans.borrowed.pop(title)
+}
 
 // Takes back a copy that this library lent. Returns the waiting rooms that it then lends to.
 pub fn Library.take_back(edit self, title: Title) -> List<Name> {

@@ -52,17 +52,30 @@ pub type Network {
         or giving.acknowledged >= giving.told.version
     }
   }
+  // The copies that a library has out are just those that reading rooms have from it.
+  claim every lender: Name, title: Title {
+    copies_out(@libraries, lender, title) == copies_borrowed(@libraries, lender, title)
+  }
+
+spec fn copies_out(libraries: Map<Name, Library>, lender: Name, title: Title) -> Int {
+  if libraries.get(lender) is some(library) { library.loans.copies_out(title) } else { 0 }
+}
+
+spec fn copies_borrowed(libraries: Map<Name, Library>, lender: Name, title: Title) -> Int {
+  libraries.values().sum(room => room.loans.borrowed.names(title).count_of(lender))
+}
 
 // What one library knows of its link to another.
 spec fn side(libraries: Map<Name, Library>, name: Name, other: Name) -> Neighbor? {
   (try libraries.get(name)).neighbors.by_name.get(other)
 }
 
-// Whether every library is still there, with its catalog and its links.
+// Whether every library is still there, with its catalog, its loans and its links.
 spec fn has_same_layout(now: Map<Name, Library>, before: Map<Name, Library>) -> Bool {
   every name, was in before {
     now.get(name) is some(library)
       and identical(library.catalog, was.catalog)
+      and identical(library.loans, was.loans)
       and every other, _ in was.neighbors.by_name { library.neighbors.by_name.has(other) }
   }
 }
@@ -263,12 +276,29 @@ spec fn has_same_shelves(now: Map<Name, Library>, before: Map<Name, Library>) ->
   }
 }
 
+// Whether the only change to what's borrowed is a copy from `lender` for each of `rooms`.
+spec fn has_new_loans(
+  now: Map<Name, Library>,
+  before: Map<Name, Library>,
+  lender: Name,
+  title: Title,
+  rooms: [Name],
+) -> Bool {
+  every name: Name, book: Title {
+    copies_borrowed(now, name, book)
+      == copies_borrowed(before, name, book)
+        + if name == lender and book == title { rooms.size } else { 0 }
+  }
+}
+
 // Takes each of `rooms` the copy that it has been lent.
 fn deliver_copies(edit libraries: Map<Name, Library>, lender: Name, title: Title, rooms: [Name]) {
   claim has_same_shelves(libraries, old libraries)
+  claim has_new_loans(libraries, old libraries, lender, title, rooms)
 
-  for room in rooms {
+  for done, room in rooms {
     invariant has_same_shelves(libraries, old libraries)
+    invariant has_new_loans(libraries, old libraries, lender, title, rooms[..done])
 
     libraries[room].accept_loan(lender, title)
   }
