@@ -29,7 +29,7 @@ pub fn Envelope.sender(self) -> Str { @stops[@hop - 1] }
 
 pub fn Envelope.recipient(self) -> Str { @stops[@hop] }
 
-spec fn Envelope.is_at_end(self) -> Bool { @hop == @stops.size - 1 }
+pub spec fn Envelope.is_at_end(self) -> Bool { @hop == @stops.size - 1 }
 
 // `tries` counts the questions that were sent for the visit that's under way.
 type Errand { search: Search, tries: Int = 0 }
@@ -291,7 +291,6 @@ spec fn Library.gave_own_answer(self, search: Search) -> Bool {
   } else {
     search.chart.get(search.home) is some(leads)
       and @neighbors.has_leads(@catalog.shape.pattern(search.title), leads)
-      and search.is_on_loan_at_home == @catalog.titles.has(search.title)
   }
 }
 
@@ -301,6 +300,7 @@ spec fn is_next_question(sent: Envelope?, id: SearchId, search: Search) -> Bool 
   :asking(prospect) = search.status else return sent is none
   sent is some(envelope)
     and envelope.stops == prospect.route.via + [prospect.route.library]
+    and envelope.stops[0] == search.home
     and envelope.hop == 1
     and envelope.message is :question(asker, title)
     and asker == id
@@ -315,6 +315,7 @@ pub fn Library.begin_search(edit self, title: Title, budget: Size) -> (SearchId,
     and errand.search.title == title
     and errand.search.budget == budget
     and errand.search.trail.is_empty()
+    and errand.search.first_on_loan == (if @has_all_on_loan(title) { @catalog.owner } else { none })
     and @gave_own_answer(errand.search)
     and is_next_question(result.1, result.0, errand.search)
 

@@ -94,16 +94,47 @@ spec fn is_genuine(envelope: Envelope, libraries: Map<Name, Library>) -> Bool {
   }
 }
 
-// Whether the library that a confirmation names really has its title.
-spec fn is_held(confirmation: Confirmation, libraries: Map<Name, Library>) -> Bool {
-  libraries.get(confirmation.holder) is some(holder)
-    and holder.catalog.titles.has(confirmation.title)
+// Whether the library that a confirmation names really has a free copy of its title.
+spec fn is_free(confirmation: Confirmation, libraries: Map<Name, Library>) -> Bool {
+  libraries.get(confirmation.holder) is some(holder) and holder.has_free_copy(confirmation.title)
 }
 
-spec fn Network.carries_no_false_find(self) -> Bool {
-  every envelope in @in_flight {
-    if envelope.message is :answer(_, :held(confirmation)) { is_held(confirmation, @libraries) }
+spec fn is_on_loan(name: Name, title: Title, libraries: Map<Name, Library>) -> Bool {
+  libraries.get(name) is some(holder) and holder.has_all_on_loan(title)
+}
+
+// What was true of a copy stays true while catalogs and loans don't change.
+proof fn same_copies(now: Map<Name, Library>, before: Map<Name, Library>) {
+  require has_same_layout(now, before)
+  claim every confirmation: Confirmation {
+    if is_free(confirmation, before) { is_free(confirmation, now) }
   }
+
+  claim every name: Name, title: Title {
+    if is_on_loan(name, title, before) { is_on_loan(name, title, now) }
+  }
+}
+
+// Whether a question or an answer belongs to this search, and shows no copy that isn't there.
+spec fn is_truthful(
+  envelope: Envelope,
+  home: Name,
+  id: SearchId,
+  title: Title,
+  libraries: Map<Name, Library>,
+) -> Bool {
+  match envelope.message {
+    :question(asker, asked) => envelope.stops[0] == home and asker == id and asked == title
+    :answer(asker, answer) => envelope.stops[envelope.stops.size - 1] == home
+      and asker == id
+      and (if answer is :held(confirmation) { is_free(confirmation, libraries) })
+      and if answer is :on_loan(_) { is_on_loan(envelope.stops[0], title, libraries) }
+    :hints(_) | :got_hints(_) => true
+  }
+}
+
+spec fn Network.carries_no_false_find(self, home: Name, id: SearchId, title: Title) -> Bool {
+  every envelope in @in_flight { is_truthful(envelope, home, id, title, @libraries) }
 }
 
 // Whether a reading room has a search for this title with this budget, and no false find for it.
@@ -113,14 +144,17 @@ spec fn Network.has_search(self, home: Name, id: SearchId, title: Title, budget:
     and search.home == home
     and search.title == title
     and search.budget == budget
-    and if search.status is :found(_, confirmation) { is_held(confirmation, @libraries) }
+    and (if search.status is :found(_, confirmation) { is_free(confirmation, @libraries) })
+    and if search.first_on_loan is some(name) { is_on_loan(name, title, @libraries) }
 }
 
-// Whether what has happened since `before` has lost no search, and brought no false find.
+// Whether what has happened since `before` has kept the search that's under way, and brought it no
+// false find.
 spec fn Network.is_faithful_to(self, before: Network) -> Bool {
-  if before.carries_no_false_find() {
-    @carries_no_false_find() and every home: Name, id: SearchId, title: Title, budget: Size {
-      if before.has_search(home, id, title, budget) { @has_search(home, id, title, budget) }
+  every home: Name, id: SearchId, title: Title, budget: Size {
+    if before.carries_no_false_find(home, id, title)
+        and before.has_search(home, id, title, budget) {
+      @carries_no_false_find(home, id, title) and @has_search(home, id, title, budget)
     }
   }
 }
@@ -206,37 +240,109 @@ pub fn Network.search(edit self, home: Name, title: Title, budget: Size) -> Sear
   claim result.home == home and result.title == title and result.budget == budget
   claim result.status is not :asking(_) and has_same_layout(@libraries, old @libraries)
 
-  // Nobody is sent to a library that doesn't have the book.
+  // Nobody is sent to a library that has no free copy, or told to wait at one that has.
   claim if result.status is :found(route, _) {
-    @libraries.get(route.library) is some(holder) and holder.catalog.titles.has(title)
+    @libraries.get(route.library) is some(holder)
+      and holder.catalog.titles.has(title)
+      and holder.has_free_copy(title)
   }
 
+  claim if result.first_on_loan is some(name) { is_on_loan(name, title, @libraries) }
+
   (id, question) = @libraries[home].begin_search(title, budget)
+  prove if question is some(first) { is_truthful(first, home, id, title, @libraries) }
+  prove @has_search(home, id, title, budget)
   @send(question)
   loop {
     invariant has_same_layout(@libraries, old @libraries)
-    invariant @carries_no_false_find() and @has_search(home, id, title, budget)
+    invariant @carries_no_false_find(home, id, title) and @has_search(home, id, title, budget)
 
     @deliver_all()
     prove @has_search(home, id, title, budget)
     if @libraries[home].collect(id) is some(ended) { return ended }
 
-    @send(@libraries[home].time_out(id))
+    prove @carries_no_false_find(home, id, title) and @has_search(home, id, title, budget)
+    @time_out(home, id)
+  }
+}
+
+fn Network.time_out(edit self, home: Name, id: SearchId) {
+  claim has_same_layout(@libraries, old @libraries)
+  claim every title: Title, budget: Size {
+    if (old self).carries_no_false_find(home, id, title)
+        and (old self).has_search(home, id, title, budget) {
+      @carries_no_false_find(home, id, title) and @has_search(home, id, title, budget)
+    }
+  }
+
+  question = @libraries[home].time_out(id)
+  proof same_copies(@libraries, old @libraries)
+  prove every title: Title, budget: Size {
+    if (old self).has_search(home, id, title, budget) { @has_search(home, id, title, budget) }
+  }
+
+  prove every title: Title, budget: Size {
+    if @has_search(home, id, title, budget) and question is some(next) {
+      is_truthful(next, home, id, title, @libraries)
+    }
+  }
+
+  @send(question)
+}
+
+// The reading rooms that wait for a title at a library, longest wait first.
+spec fn line(libraries: Map<Name, Library>, name: Name, title: Title) -> [Name] {
+  if libraries.get(name) is some(library) { library.loans.waiting.names(title) } else { [] }
+}
+
+// Whether a reading room's booking is the only change to any library's copies out and lists.
+spec fn has_booked(
+  now: Map<Name, Library>,
+  before: Map<Name, Library>,
+  home: Name,
+  title: Title,
+  booking: Booking,
+) -> Bool {
+  every name: Name, book: Title {
+    if before.has(name) {
+      copies_out(now, name, book)
+          == copies_out(before, name, book)
+            + (if book == title and booking == :lent(name) { 1 } else { 0 })
+        and if book == title and booking is :waiting(lender, _) and lender == name {
+          line(now, name, book) == line(before, name, book) + [home]
+        } else {
+          line(now, name, book) == line(before, name, book)
+        }
+    }
   }
 }
 
 // Makes just the search that `search` would, and then takes the copy that it found or joins a list.
 pub fn Network.borrow(edit self, home: Name, title: Title, budget: Size) -> (Search, Booking) {
+  // The reader gets just what the search's outcome says.
+  claim match result.1 {
+    :lent(lender) => result.0.status is :found(route, _) and route.library == lender
+    :waiting(lender, number) => result.0.status is not :found(_, _)
+      and result.0.first_on_loan == lender
+      and number == line(@libraries, lender, title).size
+    :nothing => result.0.status is not :found(_, _) and result.0.first_on_loan is none
+  }
+
+  // No other copy is taken and no other list is joined, whichever visits went unanswered.
+  claim has_booked(@libraries, old @libraries, home, title, result.1)
+
   ended = @search(home, title, budget)
   booking = @send_for_copy(ended)
   (ended, booking)
 }
 
 fn Network.send_for_copy(edit self, ended: Search) -> Booking {
+  claim has_booked(@libraries, old @libraries, ended.home, ended.title, result)
+
   lender = if ended.status is :found(route, _) {
     route.library
   } else {
-    ended.first_on_loan() else return :nothing
+    ended.first_on_loan else return :nothing
   }
 
   if @libraries[lender].lend_or_queue(ended.home, ended.title) is some(number) {
@@ -344,7 +450,7 @@ fn Network.send(edit self, take outgoing: Envelope?) {
 }
 
 fn Network.deliver_all(edit self) {
-  claim has_same_layout(@libraries, old @libraries)
+  claim @shape == old @shape and has_same_layout(@libraries, old @libraries)
   claim @is_faithful_to(old self)
 
   while not @in_flight.is_empty() { @deliver_one() }
@@ -358,5 +464,28 @@ fn Network.deliver_one(edit self) {
   recipient: Name = envelope.recipient()
   if not @is_online(recipient) { return }
   if envelope.message is :hints(_) { @stirred.add(recipient) }
-  @send(@libraries[recipient].receive(envelope))
+  spec arrived = envelope
+  spec before = old self
+  reply = @libraries[recipient].receive(envelope)
+  proof same_copies(@libraries, before.libraries)
+  prove every home: Name, id: SearchId, title: Title, budget: Size {
+    if is_truthful(arrived, home, id, title, before.libraries)
+        and before.has_search(home, id, title, budget)
+        and reply is some(next) {
+      is_truthful(next, home, id, title, @libraries)
+    }
+  } by {
+    cases arrived.is_at_end()
+  }
+
+  prove every home: Name, id: SearchId, title: Title, budget: Size {
+    if is_truthful(arrived, home, id, title, before.libraries)
+        and before.has_search(home, id, title, budget) {
+      @has_search(home, id, title, budget)
+    }
+  } by {
+    cases arrived.is_at_end()
+  }
+
+  @send(reply)
 }

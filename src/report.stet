@@ -63,7 +63,7 @@ pub fn Report.add_search(edit self, purpose: Purpose, title: Str, search: Search
   @add_line("  {outcome} {visit_counts(search.trail.size, wasted, unanswered)}.")
   if purpose is :find
       and search.status is not :found(_, _)
-      and search.first_on_loan() is some(holder) {
+      and search.first_on_loan is some(holder) {
     @add_line("  On loan at {holder}.")
   }
 }

@@ -20,10 +20,12 @@ pub type Search {
   pub readonly home: Name,
   pub readonly title: Title,
   pub readonly budget: Size,
-  pub readonly is_on_loan_at_home: Bool,
   pub readonly trail: List<Visit>,
   pub readonly status: Status,
   pub readonly chart: Chart,
+  // The first library that had all its copies on loan, counting the reading room's own shelves
+  // first.
+  pub readonly first_on_loan: Name?,
 }
   // The visit that's under way counts toward the budget too.
   claim @trail.size + (if @status is :asking(_) { 1 } else { 0 }) <= @budget
@@ -98,7 +100,7 @@ pub fn Search.new(home: Name, title: Title, budget: Size, own_answer: Answer) ->
   claim result.home == home and result.title == title and result.budget == budget
   claim result.trail.is_empty()
   claim if own_answer is :on_loan(leads) | :not_here(leads) { result.chart.get(home) == leads }
-  claim result.is_on_loan_at_home == (own_answer is :on_loan(_))
+  claim result.first_on_loan == if own_answer is :on_loan(_) { home } else { none }
   claim (result.status is :found(_, _)) == (own_answer is :held(_))
 
   var chart = Chart()
@@ -108,8 +110,8 @@ pub fn Search.new(home: Name, title: Title, budget: Size, own_answer: Answer) ->
     :on_loan(_) | :not_here(_) => next_status(chart, home, budget)
   }
 
-  is_on_loan_at_home = own_answer is :on_loan(_)
-  Search { home, title, budget, is_on_loan_at_home, trail: [], status, chart }
+  first_on_loan: Name? = if own_answer is :on_loan(_) { home } else { none }
+  Search { home, title, budget, trail: [], status, chart, first_on_loan }
 }
 
 // Whether this would be the answer to the visit that's under way.
@@ -121,12 +123,11 @@ pub spec fn Search.is_waiting_for(self, library: Name, answer: Answer) -> Bool {
     }
 }
 
-// Whether this is the same request as `was`, begun from the same answer.
+// Whether this is the same request as `was`, begun from the same leads.
 pub spec fn Search.is_same_request(self, was: Search) -> Bool {
   @home == was.home
     and @title == was.title
     and @budget == was.budget
-    and @is_on_loan_at_home == was.is_on_loan_at_home
     and @chart.get(@home) == was.chart.get(was.home)
 }
 
@@ -134,6 +135,11 @@ pub spec fn Search.is_same_request(self, was: Search) -> Bool {
 pub spec fn Search.has_ended_visit(self, was: Search, answer: Answer?) -> Bool {
   was.status is :asking(prospect)
     and @trail == was.trail + [Visit { route: prospect.route, hinted: prospect.hinted, answer }]
+    and if was.first_on_loan is none and answer is some(:on_loan(_)) {
+      @first_on_loan == prospect.route.library
+    } else {
+      @first_on_loan == was.first_on_loan
+    }
 }
 
 // Ends the visit to `library`, and chooses the next. Returns false and changes nothing if that
@@ -163,6 +169,7 @@ pub fn Search.end_visit(edit self, library: Name, answer: Answer?) -> Bool {
 
   spec before = @chart
   @trail.push(Visit { route, hinted, answer })
+  if @first_on_loan is none and answer is some(:on_loan(_)) { @first_on_loan = library }
   @chart[library] = leads_in(answer)
   prove every hops in 1..hinted { not has_lead(@chart, @home, hops) } by {
     charting_adds_no_lead(before, @chart, @home, hops)
@@ -186,12 +193,6 @@ pub fn Search.end_visit(edit self, library: Name, answer: Answer?) -> Bool {
   }
 
   true
-}
-
-// The first library that had all its copies on loan, counting the reading room's own shelves first.
-pub fn Search.first_on_loan(self) -> Name? {
-  if @is_on_loan_at_home { return @home }
-  @trail.first_where(visit => visit.answer is some(:on_loan(_)))?.route.library
 }
 
 // A visit is wasted unless it's on the way to the holder.
