@@ -184,6 +184,8 @@ pub fn Network.add_title(edit self, name: Name, title: Title) {
 
 // Returns the waiting rooms that the library then lends to.
 pub fn Network.set_copies(edit self, name: Name, title: Title, copies: Copies) -> List<Name> {
+  claim @libraries[name].has_served(result, title, (old @libraries)[name].loans, returned: 0)
+
   @stirred.add(name)
   served = @libraries[name].set_copies(title, copies)
   deliver_copies(edit @libraries, name, title, served)
@@ -356,6 +358,13 @@ fn Network.send_for_copy(edit self, ended: Search) -> Booking {
 // Takes a reading room's oldest loan of the title back, if it has one. Returns the lender, and the
 // waiting rooms that it then lends to.
 pub fn Network.return_copy(edit self, home: Name, title: Title) -> (Name, List<Name>)? {
+  claim if result is some((owner, rooms)) {
+    (old @libraries)[home].loans.borrowed.names(title).first() == owner
+      and @libraries[owner].has_served(rooms, title, (old @libraries)[owner].loans, returned: 1)
+  } else {
+    (old @libraries)[home].loans.borrowed.names(title).is_empty()
+  }
+
   lender = try @libraries[home].end_loan(title)
   served = @libraries[lender].take_back(title)
   deliver_copies(edit @libraries, lender, title, served)
