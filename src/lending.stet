@@ -110,6 +110,11 @@ pub fn Library.accept_loan(edit self, lender: Name, title: Title) {
 // Ends this reading room's oldest loan of the title, and returns its lender.
 pub fn Library.end_loan(edit self, title: Title) -> Name? {
   claim result == (old @loans).borrowed.names(title).first()
+  claim every lender: Name, book: Title {
+    (old @loans).borrowed.names(book).count_of(lender)
+        - @loans.borrowed.names(book).count_of(lender)
+      == if result == lender and book == title { 1 } else { 0 }
+  }
 
   @loans.borrowed.pop(title)
 }

@@ -366,8 +366,15 @@ pub fn Network.return_copy(edit self, home: Name, title: Title) -> (Name, List<N
   }
 
   lender = try @libraries[home].end_loan(title)
+  prove has_new_loans(old @libraries, @libraries, lender, title, [home])
   served = @libraries[lender].take_back(title)
+  prove has_new_loans(old @libraries, @libraries, lender, title, [home])
   deliver_copies(edit @libraries, lender, title, served)
+  prove every name: Name, book: Title {
+    copies_out(@libraries, name, book) - copies_out(old @libraries, name, book)
+      == if name == lender and book == title { served.size - 1 } else { 0 }
+  }
+
   (lender, served)
 }
 
