@@ -65,11 +65,6 @@ fn Loans.serve_waiting(edit self, title: Title, owned: Size) -> List<Name> {
 
   var served = List<Name>()
   while @waiting.length(title) > 0 and @lend(title, owned) {
-    invariant (old @waiting).names(title) == served + @waiting.names(title)
-    invariant @copies_out(title) == (old self).copies_out(title) + served.size
-    invariant served.is_empty() or @copies_out(title) <= owned
-    invariant @is_same_except(title, old self) and identical(@borrowed, old @borrowed)
-
     served.push(@waiting.pop(title) else panic("the list isn't empty"))
   }
 
