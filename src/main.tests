@@ -26,6 +26,18 @@ test "the example's report, which without loss is the same for any seed" with sc
   })
 }
 
+test "with lost messages, the example has the totals that it had before there were loans"
+    with scenarios {
+  (seed, totals) = each(
+    (1, "1 found, 1 gave up, 3 out of leads.\n12 visits, 10 wasted (4 unanswered).\nHints"),
+    (2, "0 found, 1 gave up, 4 out of leads.\n12 visits, 12 wasted (6 unanswered).\nHints"),
+    (3, "0 found, 1 gave up, 4 out of leads.\n11 visits, 11 wasted (5 unanswered).\nHints"),
+  )
+  with_tool(() => {
+    expect run_command("--bits 64 --loss 30 --seed {seed} valley.txt").stdout.contains(totals)
+  })
+}
+
 test "removing a title leaves the hint of one that has the same bits" with scenarios {
   with_tool(() => {
     lines = "add B: Emma\nadd B: Kim\nremove B: Kim\nfind A: EMMA\nfind A: Kim\nremove B: emma\nfind A: Kim"

@@ -41,8 +41,8 @@ awk 'BEGIN {
 }' | (ulimit -t 15; "$PROGRAM") > out
 grep -qxF '600 requests: 600 found, 0 gave up, 0 out of leads.' out
 
-# 200,000 readers wait for one copy. Half are served by returns, and all but 1,000 of the rest by new
-# copies. That takes about one of the 15 seconds that it's allowed.
+# 200,000 readers wait for one copy. Half are served by returns, and all but 1,000 of the rest by
+# new copies. That takes about one of the 15 seconds that it's allowed.
 awk 'BEGIN {
   print "library A\nlibrary B\nlink A, B\nadd B: Emma"
   for (i = 0; i <= 200000; i++) print "borrow A: Emma"
