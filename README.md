@@ -2,7 +2,8 @@
 
 Simulates village libraries that find books for each other without sharing their catalogs. Each
 gives its neighbors three Bloom filters, for the titles that may be one, two and three hops away. A
-search follows the nearest hint, and backs out when it's false or a library doesn't answer.
+search follows the nearest hint, and backs out when it's false or a library doesn't answer. The
+books that are found can be borrowed, and readers wait in line for those that are out.
 
     stet build
     tmp/main --bits 64 examples/valley.txt
@@ -28,7 +29,10 @@ line. A line that starts with `#` is a comment.
 | `library NAME` | Declares a library. A name may have spaces, but no comma or colon. |
 | `link NAME, NAME` | Makes two libraries neighbors. |
 | `add NAME: TITLE`, `remove NAME: TITLE` | Changes a catalog. Case doesn't count in a title. |
-| `find NAME: TITLE` | Searches from that library's reading room. |
+| `copies NAME, COUNT: TITLE` | Sets how many copies it owns, from 1 to 1000000. `add` gives a new title one. |
+| `find NAME: TITLE` | Searches for a free copy from that library's reading room. |
+| `borrow NAME: TITLE` | Makes the same search, and borrows the copy or joins a waiting list. |
+| `return NAME: TITLE` | Ends that room's oldest loan of the title. |
 | `budget VISITS` | Sets the budget of the searches below. |
 | `offline NAME`, `online NAME` | Cuts a library off, or brings it back. Its neighbors keep its old hints. |
 | `pause hints`, `resume hints` | Stops hints from spreading, so that they go out of date. |
@@ -42,10 +46,26 @@ line. A line that starts with `#` is a comment.
 | `--seed` | 1 | Which messages are lost |
 
 A search ends in one of three ways:
-- **Found:** the holder checked its catalog. Visits that weren't on the way to it are wasted.
+- **Found:** the holder checked its catalog, and has a free copy. Visits that weren't on the way to
+  it are wasted.
 - **Gave up:** the budget is spent and a lead is left, so a larger one might help.
 - **Out of leads:** no hint is left to follow within three hops. A copy may still be further off,
   behind a library that didn't answer, or too new for paused hints.
+
+A library whose copies are all out answers `on loan`, and the search goes on through its leads. If
+no copy is free, `find` names the first such library, and `borrow` joins its list:
+
+    Cray asks to borrow "Emma"
+      1  Cray > Brill  hinted at 1 hop  on loan  wasted
+      Out of leads. 1 visit, 1 wasted.
+      Waiting at Brill, number 1 in line.
+
+    Ashford returns "Emma" to Brill.
+    Brill lends "Emma" to Cray, which was waiting.
+
+Copies that `return` or `copies` frees are lent at once, longest wait first. `remove` takes away all
+copies and cancels the list, but ends no loan. Books go by van, so returns and lists work whatever
+is lost, offline or paused. A script with a `borrow` also gets a total of its loans and waits.
 
 The last line says how full the filters are. Fuller ones give more false leads, and need more
 `--bits`. The exit code is 0 whether or not books are found, 1 for a mistake in the script, 2 for a
@@ -53,16 +73,25 @@ bad option or unreadable input, and 3 if the report couldn't be written. If its 
 as `head` does, it ends quietly with 141.
 
 ## What's proved
-The proofs cover the libraries' rules, the exchange of hints and what a search on the network
-returns. They don't cover reading a script, passing its lines and options to the network, choosing
-when to exchange hints, or writing the report.
+The proofs cover the libraries' rules, the exchange of hints and what a search, a borrow or a return
+on the network gives. They don't cover reading a script, passing its lines and options to the
+network, choosing when to exchange hints, or writing the report.
 
 - **Finds.** A search only ends as found with a confirmation of that title from the library at the
-  end of its route. A library answers a question from its catalog as it is then, and confirms just
-  the titles that it holds. The search stops at the first one that confirms. Whatever is lost, a
-  search on the network is for the title and budget that were asked for, and only ends as found at a
-  library that really has the book. A wait that runs out uses up one of a visit's tries, or after
-  the last records that there was no answer.
+  end of its route. A library answers a question from its catalog and loans as they are then, and
+  confirms just the titles of which it has a free copy. The search stops at the first one that
+  confirms. Whatever is lost, a search on the network is for the title and budget that were asked
+  for, and only ends as found at a library that really has a free copy. A wait for an answer that
+  runs out uses up one of a visit's tries, or after the last records that there was no answer.
+- **Loans.** A library only lends a free copy, and has just as many copies of a title out as reading
+  rooms have from it. No hint, question or answer changes a loan or a list, however it's lost, late
+  or repeated. A borrow takes one copy where its search found one, or else joins the list of the
+  first library that it heard was on loan, if any. It takes no other copy and joins no other list. A
+  return ends the room's oldest loan. That a copy goes to the right room, and that the report shows
+  those loans, are only tested.
+- **Waiting lists.** Nobody waits at a library that has a free copy, or doesn't hold the title. A
+  newcomer joins the back of the line, and only gets a copy if nobody is waiting. Freed copies go to
+  the front of the line, and removing a title cancels its whole list in order.
 - **Routes.** Every route in a trail starts at the reading room, goes along leads that the libraries
   on it gave, and is no longer than it was hinted to be. A find's route is the last visit's, or is
   empty if the book is on the reading room's own shelves.
@@ -77,9 +106,9 @@ when to exchange hints, or writing the report.
 - **Budgets.** A search's trail is never longer than its budget, and has no library twice. It asks
   the nearest lead first. It gives up only when its budget is spent and a lead is left, and runs out
   of leads only when none is left within three hops.
-- **The nearest copy.** Suppose that a copy is within three hops, and that the libraries on the way
-  to it have current hints, don't change during the search, and answer whenever they're asked. Then
-  a search doesn't run out of leads, and doesn't settle for a copy that's further off, whatever
+- **The nearest copy.** Suppose that a free copy is within three hops, and that the libraries on the
+  way to it have current hints, don't change during the search, and answer whenever they're asked.
+  Then a search doesn't run out of leads, and doesn't settle for a copy that's further off, whatever
   other libraries say. That the network carries those questions and answers, and that a search ends,
   are only tested.
 
@@ -88,13 +117,17 @@ The proofs take a title's bits as given, and don't say which spellings are the s
 ## What's only tested
 - A script's whole report, apart from how its columns line up, is compared on drawn scripts with a
   plain model in which hints spread after each line. That covers what each line does, ties, wasted
-  visits, the printed trail and the totals. The model loses no messages.
+  visits, the printed trail, loans, waits and the totals. The model loses no messages.
 - With lost messages, a report is the same if hints are exchanged after every line, or if lines that
   change nothing are repeated. `--loss` loses the share of messages that it says, on each hop.
 - On random networks, with enough budget and no lost messages, a search finds the nearest copy that
   can be reached in three hops, and a smaller budget only cuts its trail short.
 - With many searches at once, and late, repeated and lost messages, every search ends, questions
   reach no more libraries than the budget allows, and a holder had the book when it was asked.
+- With many readers at once, and late, repeated and lost messages, each library's copies out are the
+  loans that the network said it made and that weren't returned. A borrow's search is the one that a
+  find would make, and loans don't change which messages are lost.
+- That the example's report is what it was before there were loans, as are its totals with loss.
 - That a question is sent three times, how titles are compared, and how often a filter matches
   falsely.
 - That hints which haven't changed aren't sent again as new ones, without which an exchange wouldn't
@@ -106,7 +139,9 @@ flight is checked as each search begins.
 
 ## The code
 src/library.stet has the rules that each library follows, built on catalog, neighbors and search.
-src/reach.stet has the proofs that join those up. src/network.stet carries their messages, and
-src/session.stet drives it from a script. A script with 10,000 libraries, a million titles and
-100,000 requests takes about 4 seconds and 600 MB. Hints take about 1.5 bytes a link for each
-of `--bits`, so 2,000 links at the largest size need 3 GB.
+src/reach.stet has the proofs that join those up, and src/lending.stet has the rules for loans.
+src/network.stet carries their messages and books, and src/session.stet drives it from a script.
+
+A script with 10,000 libraries, a million titles and 100,000 requests takes about 4 seconds and
+600 MB, and so does one with a million loans and a million waits. Hints take about 1.5 bytes a link
+for each of `--bits`, so 2,000 links at the largest size need 3 GB.
