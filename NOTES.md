@@ -1,9 +1,14 @@
 # Notes
 
 ## Open questions about the spec
-- **How old is a loan that came from a waiting list?** We date it from when the copy was lent, so
-  `return` first ends any loan that the room got while it waited. The alternative is to date it from
-  its `borrow`.
+- **May a pass go ahead of the lender's waiting list?** The ticket makes no exception for a list, but
+  a pass is for a new reader, and rule 8 says that nobody jumps the line. So we refuse it while
+  anyone waits for the title at that lender, even if the room that it's for is first in line.
+  `return` serves the list. The alternative is to exempt passes from rule 8.
+- **May a copy that its lender has withdrawn be passed on?** After `remove` or a lower `copies`, a
+  lender can have more copies out than it owns. A pass makes a new loan, ending the old one would
+  free no copy for it, and rule 7 says that only a free copy is lent. So we refuse it. The
+  alternative is to allow it, since no more copies would be out than before.
 
 ## Rules that must always hold
 1. I'm only told that a book is found after its holder has checked its real catalog for that title.
@@ -19,7 +24,8 @@
    that the report shows, however messages are lost, late or repeated.
 8. No copy sits free while someone waits for it at that library, and nobody jumps the line.
 9. A script with no `copies`, `borrow` or `return` prints the report that it did before there were
-   loans.
+   loans. One with no `pass` prints the report that it did before there were passes.
+10. A passed copy still belongs to its lender, and goes back there when it's returned.
 
 ## Other rules
 - A search stays within three hops of the reading room, so "out of leads" says nothing about a copy
@@ -51,6 +57,12 @@
   costs no visit, and `--loss`, offline libraries and paused hints don't affect it.
 - Each `borrow` is another reader, so a room may have several loans and waits for one title. A wait
   stays at its library until it's served or canceled, even if a copy comes free elsewhere.
+- A loan is dated from when its copy was lent, so one from a waiting list isn't dated from its
+  `borrow`, and one from a pass is dated from the pass.
+- A pass is for a new reader, so it ends no wait of the room that gets the copy.
+- Only the oldest loan can be passed. If it's refused, a later loan from another lender isn't tried.
+- A pass that's refused changes nothing, and isn't a mistake. If both reasons apply, the waiting
+  list is the one that's given.
 - `return` with no loan isn't a mistake, and doesn't end a wait.
 - A sentence about a loan spells the title as the line that caused it does.
 - The totals have a line for loans if the script has a `borrow`, even one that wasn't searched.
