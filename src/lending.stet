@@ -11,6 +11,10 @@ pub type Loans {
   pub readonly borrowed: Queues = Queues(),
 }
 
+// Why a copy has to go back to its lender: a reader is waiting for the title there, or the lender
+// has more copies out than it owns.
+pub type Objection = awaited | withdrawn
+
 pub fn Loans.copies_out(self, title: Title) -> Size { @out.get(title) else 0 }
 
 pub fn Library.has_free_copy(self, title: Title) -> Bool {
@@ -112,6 +116,14 @@ pub fn Library.end_loan(edit self, title: Title) -> Name? {
   }
 
   @loans.borrowed.pop(title)
+}
+
+// Returns why a copy that this library has out can't go straight to a new reader, if it can't. That
+// would be a new loan, so it needs a copy that's free once the old loan ends, and nobody in line.
+pub fn Library.objection_to_pass(self, title: Title) -> Objection? {
+  if @loans.waiting.length(title) > 0 { return :awaited }
+  if @loans.copies_out(title) > @catalog.copies(title) { return :withdrawn }
+  none
 }
 
 // Takes back a copy that this library lent. Returns the waiting rooms that it then lends to.

@@ -4,7 +4,7 @@
 import random
 import ./bloom { Shape, Title }
 import ./catalog { Confirmation, Copies }
-import ./library { Envelope, Library, SearchId }
+import ./library { Envelope, Library, Objection, SearchId }
 import ./neighbors { Name, Neighbor }
 import ./search { Search }
 
@@ -13,6 +13,9 @@ pub type LossPercent = Int where 0 <= it <= 99
 
 // What a reader gets by asking to borrow: a library's copy, or a number in its line, or neither.
 pub type Booking = lent(Name) | waiting(Name, number: Size) | nothing
+
+// What comes of asking to pass a copy on, with the library that lent it.
+pub type Handover = passed(lender: Name) | refused(lender: Name, Objection) | no_loan
 
 pub type Network {
   pub readonly shape: Shape,
@@ -376,6 +379,20 @@ pub fn Network.return_copy(edit self, home: Name, title: Title) -> (Name, List<N
   }
 
   (lender, served)
+}
+
+// Hands a reading room's oldest loan of the title to another room, unless its lender objects.
+pub fn Network.pass_copy(edit self, from: Name, to: Name, title: Title) -> Handover {
+  require from != to
+
+  lender = @libraries[from].loans.borrowed.first(title) else return :no_loan
+  if @libraries[lender].objection_to_pass(title) is some(objection) {
+    return :refused(lender, objection)
+  }
+
+  _ = @libraries[from].end_loan(title)
+  deliver_copies(edit @libraries, lender, title, [to])
+  :passed(lender)
 }
 
 pub fn Network.open_waits(self) -> Int {

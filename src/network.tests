@@ -335,8 +335,32 @@ fn Ledger.note_booking(edit self, room: Text, booking: Booking) {
   }
 }
 
-// Has `name` return its oldest loan, or sometimes changes how many copies an owner has.
+// A pass should be made just when the copy, had it gone back, could have been lent to a newcomer.
+fn Ledger.pass(edit self, edit network: Network, from: Text, to: Text) {
+  handover = network.pass_copy(from, to, Title("Emma"))
+  oldest = @loans.find_where(loan => loan.room == from) else {
+    expect handover == :no_loan
+    return
+  }
+
+  loan = @loans.remove(oldest)
+  is_awaited = @waits.any(wait => wait.lender == loan.lender)
+  if is_awaited or not @has_free_copy(loan.lender) {
+    expect handover == :refused(loan.lender, if is_awaited { :awaited } else { :withdrawn })
+    @loans.insert(oldest, loan)
+  } else {
+    expect handover == :passed(loan.lender)
+    @loans.push(Loan { lender: loan.lender, room: to })
+  }
+}
+
+// Has `name` return its oldest loan, or sometimes changes how many copies an owner has. Before
+// either, `name` may try to pass a loan on.
 fn Ledger.change(edit self, edit network: Network, name: Text, edit rng: random.Rng) {
+  if rng.below(2) == 0 {
+    @pass(edit network, name, pick(edit rng, network.libraries.keys().filter(room => room != name)))
+  }
+
   if rng.below(4) == 0 {
     owner = pick(edit rng, @owned.keys())
     @owned[owner] = 1 + rng.below(3)
@@ -396,7 +420,9 @@ test "loans change no search's luck, and lost messages take no copy" (seed: u32)
   }
 }
 
-test "many readers borrow and return at once, with late, repeated and lost messages" (seed: u32) {
+test "many readers borrow, pass and return at once, with late, repeated and lost messages" (
+  seed: u32,
+) {
   var rng = random.new(seed), under_way = Set<(Text, SearchId)>()
   var (network, ledger) = ring_with_two_copies(20)
   for _ in 0..600 {
@@ -439,4 +465,24 @@ test "a reader doesn't wait for a copy that came back while the search went on" 
   ended = network.search("E", Title("Emma"), 1)
   _ = network.return_copy("A", Title("Emma"))
   expect ended.status is :gave_up and network.send_for_copy(ended) == :lent("A")
+}
+
+test "a copy can be passed on during another reader's search, but not once that reader waits" {
+  var (network, _) = ring_with_two_copies(0)
+  _ = network.borrow("B", Title("Emma"), 1)
+  ended = network.search("E", Title("Emma"), 1)
+  expect network.pass_copy("B", "D", Title("Emma")) == :passed("A")
+  expect network.send_for_copy(ended) == :waiting("A", 1)
+  expect network.pass_copy("D", "B", Title("Emma")) == :refused("A", :awaited)
+  expect network.return_copy("D", Title("Emma")) is some(("A", ["E"]))
+}
+
+test "a copy isn't passed on while its lender has more out than it owns" {
+  var (network, _) = ring_with_two_copies(0)
+  _ = network.set_copies("A", Title("Emma"), 2)
+  for room in ["B", "E"] { _ = network.borrow(room, Title("Emma"), 1) }
+  _ = network.set_copies("A", Title("Emma"), 1)
+  expect network.pass_copy("B", "D", Title("Emma")) == :refused("A", :withdrawn)
+  _ = network.return_copy("E", Title("Emma"))
+  expect network.pass_copy("B", "D", Title("Emma")) == :passed("A")
 }
