@@ -12,8 +12,8 @@ import ./session { Session }
 //   library NAME      add NAME: TITLE             find NAME: TITLE
 //   link NAME, NAME   copies NAME, COUNT: TITLE   borrow NAME: TITLE
 //   offline NAME      remove NAME: TITLE          return NAME: TITLE
-//   online NAME       pause hints                 resume hints
-//   budget VISITS     # a comment
+//   online NAME       pause hints                 pass FROM, TO: TITLE
+//   budget VISITS     resume hints                # a comment
 data Options {
   file: cli.FileOrDash?,
   budget: Size = 10,      // the visits that a search may make, until a budget line

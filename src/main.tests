@@ -174,6 +174,8 @@ test "a mistake is reported with its line, and no report is printed" with scenar
     ("link A, A", "\"A\" can't be its own neighbor"),
     ("remove A: Emma", "\"A\" doesn't hold \"Emma\""),
     ("find A", "expected find NAME: TITLE"),
+    ("pass A: Emma", "expected pass FROM, TO: TITLE"),
+    ("pass A, A: Emma", "\"A\" can't pass a book to itself"),
   )
   with_tool(() => {
     expect run_command("", input: "{two_libraries}find A: Emma\n{line}\n")
@@ -218,6 +220,8 @@ test "every line that names a library refuses an unknown one" with scenarios {
     "find Z: Kim",
     "borrow Z: Kim",
     "return Z: Kim",
+    "pass A, Z: Kim",
+    "pass Z, A: Kim",
     "offline Z",
     "online Z",
   )
@@ -646,4 +650,10 @@ test "a borrow that isn't searched still brings the total of loans" with scenari
 
 test "--help shows the last of its lines of a script" with scenarios {
   with_tool(() => { expect run_command("--help").stdout.contains("# a comment") })
+}
+
+test "--help shows the pass line" with scenarios {
+  with_tool(() => {
+    expect run_command("--help").stdout.contains("pass FROM, TO: TITLE")
+  })
 }

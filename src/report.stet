@@ -4,7 +4,7 @@ import unicode
 import ./chart { Route }
 import ./hints { Hops }
 import ./neighbors { Name }
-import ./network { Booking, Network }
+import ./network { Booking, Handover, Network }
 import ./search { Search, Visit }
 
 pub table Purpose | asking: Str      | success: Str {
@@ -90,6 +90,25 @@ pub fn Report.add_return(edit self, home: Name, title: Str, lender: Name) {
 
 pub fn Report.add_no_loan(edit self, home: Name, title: Str) {
   @add_line("{home} has no loan of \"{title}\".")
+}
+
+pub fn Report.add_pass(edit self, from: Name, to: Name, title: Str, handover: Handover) {
+  match handover {
+    :passed(lender) => {
+      @returns += 1
+      @loans += 1
+      @add_line("{from} passes \"{title}\" to {to}, on loan from {lender}.")
+    }
+    :refused(lender, objection) => {
+      reason = match objection {
+        :awaited => "a reader is waiting for it at {lender}"
+        :withdrawn => "{lender} has more copies out than it owns"
+      }
+
+      @add_line("{from} can't pass \"{title}\" to {to}, because {reason}.")
+    }
+    :no_loan => @add_no_loan(from, title)
+  }
 }
 
 pub fn Report.add_served(edit self, lender: Name, title: Str, rooms: [Name]) {

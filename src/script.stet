@@ -13,6 +13,7 @@ pub type Statement =
   | find(Name, title: Text)
   | borrow(Name, title: Text)
   | return_copy(Name, title: Text)
+  | pass(from: Name, to: Name, title: Text)
   | offline(Name)
   | online(Name)
   | budget(Size)
@@ -59,13 +60,14 @@ pub fn parse(line: [u8]) -> Statement? {
       (name, title) = parse_name_and_title(rest) else fail expected("return NAME: TITLE")
       :return_copy(name, title)
     }
+    "pass" => parse_pass(rest) else fail expected("pass FROM, TO: TITLE")
     "offline" => :offline(parse_name(rest) else fail expected("offline NAME"))
     "online" => :online(parse_name(rest) else fail expected("online NAME"))
     "budget" => :budget(parse_size(rest) else fail expected("budget VISITS, from 0 to 2^56"))
     "pause" => if rest == "hints" { :pause_hints } else { fail expected("pause hints") }
     "resume" => if rest == "hints" { :resume_hints } else { fail expected("resume hints") }
     else => fail expected(
-      "library, link, add, copies, remove, find, borrow, return, "
+      "library, link, add, copies, remove, find, borrow, return, pass, "
         + "offline, online, budget, pause or resume"
     )
   }
@@ -101,6 +103,12 @@ fn parse_copies(text: Str) -> Statement? {
   (count, title) = try cut_title(try rest)
   copies = try Copies.of(try unicode.trim(count).parse_digits(10))
   :copies(try parse_name(name), copies, title)
+}
+
+fn parse_pass(text: Str) -> Statement? {
+  (names, title) = try cut_title(text)
+  (from, to) = try parse_two_names(names)
+  :pass(from, to, title)
 }
 
 fn parse_size(text: Str) -> Size? { Size.of(try text.parse_digits(10)) }

@@ -9,6 +9,7 @@ test "each kind of line" {
   expect parse("find Brill: Emma") == :find("Brill", "Emma")
   expect parse("borrow Brill: Emma") == :borrow("Brill", "Emma")
   expect parse("return Brill: Emma") == :return_copy("Brill", "Emma")
+  expect parse("pass Old Brill ,Cray : Dune: I, II") == :pass("Old Brill", "Cray", "Dune: I, II")
   expect parse("offline Brill") == :offline("Brill")
   expect parse("online Brill") == :online("Brill")
   expect parse("budget 0") == :budget(0)
@@ -40,6 +41,13 @@ test "a malformed line is a mistake" {
     "find : Kim",
     "borrow A",
     "return A:",
+    "pass A: Kim",
+    "pass A: Kim, B: Kim",
+    "pass A, B",
+    "pass A, B: ",
+    "pass A, : Kim",
+    "pass , B: Kim",
+    "pass A, B, C: Kim",
     "offline",
     "budget -1",
     "budget 99999999999999999999",
@@ -58,7 +66,8 @@ expect parse([0xff]) fails Mistake { message: "the line isn't UTF-8" }
 
 test "no line makes the parser panic" (rest: Text) {
   _ = parse(
-    each("", "library ", "link ", "add ", "copies ", "copies A, ", "budget ") + rest
+    each("", "library ", "link ", "add ", "copies ", "copies A, ", "pass ", "pass A, ", "budget ")
+      + rest
   ) catch Mistake(_) {
     none
   }

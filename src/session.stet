@@ -72,6 +72,15 @@ fn Session.run(edit self, statement: Statement) {
         @report.add_no_loan(name, title)
       }
     }
+    :pass(from, to, title) => {
+      @check_declared(from)
+      @check_declared(to)
+      if from == to {
+        fail Mistake { message: "\"{from}\" can't pass a book to itself" }
+      }
+
+      @report.add_pass(from, to, title, @network.pass_copy(from, to, Title(title)))
+    }
     :offline(name) => {
       @check_declared(name)
       @catch_up()

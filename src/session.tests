@@ -55,6 +55,7 @@ fn Model.run(edit self, statement: Statement) {
     :find(name, title) => @request(name, title, is_borrow: false)
     :borrow(name, title) => @request(name, title, is_borrow: true)
     :return_copy(name, title) => @return_copy(name, title)
+    :pass(from, to, title) => @pass(from, to, title)
     :offline(name) => @closed.add(name)
     :online(name) => @closed.swap_remove(name)
     :budget(visits) => @budget = visits
@@ -202,6 +203,30 @@ fn Model.return_copy(edit self, room: Text, title: Text) {
   @serve(loan.lender, title)
 }
 
+// The old loan ends. The new one has to keep the rules of any loan, or else nothing changes.
+fn Model.pass(edit self, from: Text, to: Text, title: Text) {
+  book = title.lower_ascii()
+  oldest = @loans.find_where(loan => loan.room == from and loan.book == book) else {
+    @lines.push("{from} has no loan of \"{title}\".")
+    return
+  }
+
+  loan = @loans.remove(oldest)
+  reason = if @waits.any(wait => wait.lender == loan.lender and wait.book == book) {
+    "a reader is waiting for it at {loan.lender}"
+  } else if @free_copies(loan.lender, book) == 0 {
+    "{loan.lender} has more copies out than it owns"
+  } else {
+    @returned += 1
+    @loans.push(Loan { ..loan, room: to })
+    @lines.push("{from} passes \"{title}\" to {to}, on loan from {loan.lender}.")
+    return
+  }
+
+  @loans.insert(oldest, loan)
+  @lines.push("{from} can't pass \"{title}\" to {to}, because {reason}.")
+}
+
 fn Model.end_longest_wait(edit self, lender: Text, title: Text) -> Loan? {
   book = title.lower_ascii()
   @waits.remove(try @waits.find_where(wait => wait.lender == lender and wait.book == book))
@@ -342,6 +367,11 @@ fn draw_lending_script(seed: Int) -> List<Statement> {
         2..=4 => :return_copy(name, title)
         else => :borrow(name, title)
       })
+
+      if rng.below(3) == 0 {
+        from = pick(edit rng, [name, holder])
+        statements.push(:pass(from, pick(edit rng, names.filter(room => room != from)), title))
+      }
     }
   }
 
@@ -362,6 +392,7 @@ fn line_of(statement: Statement) -> Text {
     :find(name, title) => "find {name}: {title}"
     :borrow(name, title) => "borrow {name}: {title}"
     :return_copy(name, title) => "return {name}: {title}"
+    :pass(from, to, title) => "pass {from}, {to}: {title}"
     :offline(name) => "offline {name}"
     :online(name) => "online {name}"
     :budget(visits) => "budget {visits}"
@@ -409,7 +440,7 @@ fn expect_same_with_repeats(seed: Int, has_loans: Bool = false) {
     repeated.push(statement)
     match statement {
       :library(_) | :remove(_, _) => last_change = none
-      :return_copy(_, _) => {}
+      :return_copy(_, _) | :pass(_, _, _) => {}
       :find(_, _) | :borrow(_, _) => if last_change is some(change) { repeated.push(change) }
       else => last_change = statement
     }
