@@ -53,6 +53,21 @@ awk 'BEGIN {
 grep -qxF '  Waiting at B, number 200,000 in line.' out
 grep -qxF 'Loans: 199,001 made, 199,000 returned, 1,000 waiting.' out
 
+# 200,000 copies are each passed on twice and returned. In between, a wait stops 100,000 passes.
+# That takes about one of the 15 seconds that it's allowed.
+awk 'BEGIN {
+  print "library A\nlibrary B\nlibrary C\ncopies A, 200000: Emma"
+  for (i = 0; i < 200000; i++) print "borrow A: Emma"
+  for (i = 0; i < 200000; i++) print "pass A, B: Emma"
+  for (i = 0; i < 200000; i++) print "pass B, C: Emma"
+  print "borrow A: Emma"
+  for (i = 0; i < 100000; i++) print "pass C, B: Emma"
+  for (i = 0; i < 200000; i++) print "return C: Emma"
+}' | (ulimit -t 15; "$PROGRAM") > out
+test "$(grep -cF 'because a reader is waiting for it at A.' out)" = 100000
+test "$(grep -cxF 'C returns "Emma" to A.' out)" = 200000
+grep -qxF 'Loans: 600,001 made, 600,000 returned, 0 waiting.' out
+
 # The largest values that the options allow.
 printf 'library A\nlibrary B\nlink A, B\nadd B: Emma\nfind A: Emma\n' |
   "$PROGRAM" --bits 1048576 --hashes 32 --budget 72057594037927936 > out
