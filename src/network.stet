@@ -381,9 +381,48 @@ pub fn Network.return_copy(edit self, home: Name, title: Title) -> (Name, List<N
   (lender, served)
 }
 
+// The lenders of a reading room's copies of a title, oldest loan first.
+spec fn lenders(libraries: Map<Name, Library>, room: Name, title: Title) -> [Name] {
+  if libraries.get(room) is some(library) { library.loans.borrowed.names(title) } else { [] }
+}
+
+// Whether a library would have a free copy of the title if one came back.
+spec fn would_have_free_copy(libraries: Map<Name, Library>, name: Name, title: Title) -> Bool {
+  libraries.get(name) is some(library)
+    and library.catalog.titles.get(title) is some(owned)
+    and owned - (library.loans.copies_out(title) - 1) >= 1
+}
+
 // Hands a reading room's oldest loan of the title to another room, unless its lender objects.
 pub fn Network.pass_copy(edit self, from: Name, to: Name, title: Title) -> Handover {
   require from != to
+
+  // A pass is refused just when its new loan would jump the line, or be of a copy that isn't free.
+  claim match result {
+    :passed(lender) => line(old @libraries, lender, title).is_empty()
+      and would_have_free_copy(old @libraries, lender, title)
+    :refused(lender, objection) => lenders(old @libraries, from, title).first() == lender
+      and match objection {
+        :awaited => not line(old @libraries, lender, title).is_empty()
+        :withdrawn => not would_have_free_copy(old @libraries, lender, title)
+      }
+    :no_loan => lenders(old @libraries, from, title).is_empty()
+  }
+
+  // One room's oldest loan becomes the other's newest, from the same lender, and no other moves.
+  claim if result is :passed(lender) {
+    lenders(old @libraries, from, title) == [lender] + lenders(@libraries, from, title)
+      and lenders(@libraries, to, title) == lenders(old @libraries, to, title) + [lender]
+      and every room: Name, book: Title {
+        (book == title and (room == from or room == to))
+          or lenders(@libraries, room, book) == lenders(old @libraries, room, book)
+      }
+  } else {
+    identical(self, old self)
+  }
+
+  // No library gains or loses a copy, and no reader loses a place in line.
+  claim has_same_shelves(@libraries, old @libraries)
 
   lender = @libraries[from].loans.borrowed.first(title) else return :no_loan
   if @libraries[lender].objection_to_pass(title) is some(objection) {
@@ -391,7 +430,7 @@ pub fn Network.pass_copy(edit self, from: Name, to: Name, title: Title) -> Hando
   }
 
   _ = @libraries[from].end_loan(title)
-  deliver_copies(edit @libraries, lender, title, [to])
+  @libraries[to].accept_loan(lender, title)
   :passed(lender)
 }
 

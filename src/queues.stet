@@ -24,7 +24,11 @@ pub fn Queues.length(self, title: Title) -> Size {
 pub fn Queues.total_length(self) -> Int { @by_title.map((_, queue) => queue.size).sum() }
 
 // The name that has been in the title's queue longest.
-pub fn Queues.first(self, title: Title) -> Name? { (try @by_title.get(title)).first() }
+pub fn Queues.first(self, title: Title) -> Name? {
+  claim result == @names(title).first()
+
+  (try @by_title.get(title)).first()
+}
 
 pub fn Queues.push(edit self, title: Title, name: Name) {
   claim @names(title) == (old self).names(title) + [name] and @is_same_except(title, old self)
