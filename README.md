@@ -33,6 +33,7 @@ line. A line that starts with `#` is a comment.
 | `find NAME: TITLE` | Searches for a free copy from that library's reading room. |
 | `borrow NAME: TITLE` | Makes the same search, and borrows the copy or joins a waiting list. |
 | `return NAME: TITLE` | Ends that room's oldest loan of the title. |
+| `pass FROM, TO: TITLE` | Hands FROM's oldest loan of the title straight to another room. |
 | `budget VISITS` | Sets the budget of the searches below. |
 | `offline NAME`, `online NAME` | Cuts a library off, or brings it back. Its neighbors keep its old hints. |
 | `pause hints`, `resume hints` | Stops hints from spreading, so that they go out of date. |
@@ -67,15 +68,28 @@ Copies that `return` or `copies` frees are lent at once, longest wait first. `re
 copies and cancels the list, but ends no loan. Books go by van, so returns and lists work whatever
 is lost, offline or paused. A script with a `borrow` also gets a total of its loans and waits.
 
+A `pass` ends one room's loan, and gives a new reader at another room a loan from the same lender.
+That room may return the copy or pass it on, and may be the lender's own. The rooms needn't be
+linked, since this goes by van too. The totals count one loan returned and one made, and no request.
+
+    Ashford passes "Emma" to Cray, on loan from Brill.
+
+Like any loan, it can't jump the lender's line, or be of a copy that `remove` or `copies` has taken
+away. If a pass can't be made, nothing changes, and one of these says why:
+
+    Ashford has no loan of "Emma".
+    Ashford can't pass "Emma" to Cray, because a reader is waiting for it at Brill.
+    Ashford can't pass "Emma" to Cray, because Brill has more copies out than it owns.
+
 The last line says how full the filters are. Fuller ones give more false leads, and need more
 `--bits`. The exit code is 0 whether or not books are found, 1 for a mistake in the script, 2 for a
 bad option or unreadable input, and 3 if the report couldn't be written. If its reader stops early,
 as `head` does, it ends quietly with 141.
 
 ## What's proved
-The proofs cover the libraries' rules, the exchange of hints and what a search, a borrow or a return
-on the network gives. They don't cover reading a script, passing its lines and options to the
-network, choosing when to exchange hints, or writing the report.
+The proofs cover the libraries' rules, the exchange of hints and what a search, a borrow, a return
+or a pass on the network gives. They don't cover reading a script, passing its lines and options to
+the network, choosing when to exchange hints, or writing the report.
 
 - **Finds.** A search only ends as found with a confirmation of that title from the library at the
   end of its route. A library answers a question from its catalog and loans as they are then, and
@@ -87,8 +101,12 @@ network, choosing when to exchange hints, or writing the report.
   rooms have from it. No hint, question or answer changes a loan or a list, however it's lost, late
   or repeated. A borrow takes one copy where its search found one, or else joins the list of the
   first library that it heard was on loan, if any. It takes no other copy and joins no other list. A
-  return ends the room's oldest loan. That a copy goes to the right room, and that the report shows
-  those loans, are only tested.
+  return ends the room's oldest loan, and takes the copy back to its lender. That a copy from a
+  shelf goes to the right room, and that the report shows those loans, are only tested.
+- **Passes.** A pass makes one room's oldest loan the other's newest, from the same lender. It
+  changes no other loan, and no catalog, hint, list or count of copies out. It's made just when the
+  room has a loan, nobody waits for the title at its lender, and the copy would be free if it went
+  back. Otherwise nothing changes, and the reason that's given is true.
 - **Waiting lists.** Nobody waits at a library that has a free copy, or doesn't hold the title. A
   newcomer joins the back of the line, and only gets a copy if nobody is waiting. Freed copies go to
   the front of the line, and removing a title cancels its whole list in order.
@@ -117,7 +135,7 @@ The proofs take a title's bits as given, and don't say which spellings are the s
 ## What's only tested
 - A script's whole report, apart from how its columns line up, is compared on drawn scripts with a
   plain model in which hints spread after each line. That covers what each line does, ties, wasted
-  visits, the printed trail, loans, waits and the totals. The model loses no messages.
+  visits, the printed trail, loans, passes, waits and the totals. The model loses no messages.
 - With lost messages, a report is the same if hints are exchanged after every line, or if lines that
   change nothing are repeated. `--loss` loses the share of messages that it says, on each hop.
 - On random networks, with enough budget and no lost messages, a search finds the nearest copy that
@@ -126,7 +144,7 @@ The proofs take a title's bits as given, and don't say which spellings are the s
   reach no more libraries than the budget allows, and a holder had the book when it was asked.
 - With many readers at once, and late, repeated and lost messages, each library's copies out are the
   loans that the network said it made and that weren't returned. A borrow's search is the one that a
-  find would make, and loans don't change which messages are lost.
+  find would make, and loans and passes don't change which messages are lost.
 - That the example's report is what it was before there were loans, as are its totals with loss.
 - That a question is sent three times, how titles are compared, and how often a filter matches
   falsely.
