@@ -1,8 +1,8 @@
 # Notes
 
 ## Open questions about the spec
-- **May a pass go ahead of the lender's waiting list?** The ticket makes no exception for a list, but
-  a pass is for a new reader, and rule 8 says that nobody jumps the line. So we refuse it while
+- **May a pass go ahead of the lender's waiting list?** The ticket makes no exception for a list,
+  but a pass is for a new reader, and rule 8 says that nobody jumps the line. So we refuse it while
   anyone waits for the title at that lender, even if the room that it's for is first in line.
   `return` serves the list. The alternative is to exempt passes from rule 8.
 - **May a copy that its lender has withdrawn be passed on?** After `remove` or a lower `copies`, a
