@@ -87,50 +87,49 @@ bad option or unreadable input, and 3 if the report couldn't be written. If its 
 as `head` does, it ends quietly with 141.
 
 ## What's proved
-The proofs cover the libraries' rules, the exchange of hints and what a search, a borrow, a return
-or a pass on the network gives. They don't cover reading a script, passing its lines and options to
-the network, choosing when to exchange hints, or writing the report.
+The proofs cover each library's rules, the exchange of hints, and what comes of a search, a borrow,
+a return or a pass. The steps around those are only tested: reading a script and its options, making
+its changes to the network (such as `link`, `add`, `remove` and `offline`), choosing when to
+exchange hints, and writing the report. So are working out a title's bits, and which spellings are
+the same title. No proof says that a search or an exchange ends, or how long it takes.
 
-- **Finds.** A search only ends as found with a confirmation of that title from the library at the
-  end of its route. A library answers a question from its catalog and loans as they are then, and
-  confirms just the titles of which it has a free copy. The search stops at the first one that
-  confirms. Whatever is lost, a search on the network is for the title and budget that were asked
-  for, and only ends as found at a library that really has a free copy. A wait for an answer that
-  runs out uses up one of a visit's tries, or after the last records that there was no answer.
+- **Finds.** A book is only found at a library that checked its catalog and really has a free copy,
+  whatever messages are lost. A library answers from its catalog and loans as they are when it's
+  asked, and the search stops at the first that has a free copy. Silence is never taken for an
+  answer: the question is sent again, and after the last try the visit has "no answer".
+- **Budgets.** A search never makes more visits than its budget, and visits no library twice. It
+  asks the nearest lead first. It gives up only when its budget is spent and a lead is left, and
+  runs out of leads only when none is left within three hops.
+- **Routes.** Every route in a trail starts at the reading room, goes along leads that the libraries
+  on it gave, and is no longer than it was hinted to be. The route to a book that's found is the
+  last visit's, or is empty if the book is on the reading room's own shelves.
+- **Hints.** Whatever was added or removed, the hints that a library sends match every title that it
+  still holds. They're made of just its own catalog and what its other neighbors told it. For a
+  title, it gives a lead to each neighbor whose hints match, at the nearest distance that matches,
+  and to no other.
+- **Exchanges.** When an exchange of hints is over, every online library has the current hints of
+  each online neighbor, however messages were lost or overtaken. So a title has a hint at every
+  library that's up to three hops away through online libraries.
+- **The nearest copy.** Suppose that a free copy is within three hops, and that the libraries on the
+  way to it have current hints, don't change during the search, and answer whenever they're asked.
+  Then a search finds that copy or one that's no further off, unless its budget runs out first. That
+  the network carries those questions and answers is only tested.
 - **Loans.** A library only lends a free copy, and has just as many copies of a title out as reading
   rooms have from it. No hint, question or answer changes a loan or a list, however it's lost, late
   or repeated. A borrow takes one copy where its search found one, or else joins the list of the
-  first library that it heard was on loan, if any. It takes no other copy and joins no other list. A
-  return ends the room's oldest loan, and takes the copy back to its lender. That a copy from a
-  shelf goes to the right room, and that the report shows those loans, are only tested.
+  first library that it heard was on loan, if any. It takes no other copy and joins no other list.
+  That a borrow makes the search that `find` would, with the same budget, is only tested. A return
+  takes a copy back to the lender of the room's oldest loan.
+- **Waiting lists.** Nobody waits at a library that has a free copy, or doesn't hold the title. A
+  newcomer joins the back of the line, and only gets a copy if nobody is waiting. Freed copies go to
+  the front of the line, and removing a title cancels its whole list in order.
 - **Passes.** A pass makes one room's oldest loan the other's newest, from the same lender. It
   changes no other loan, and no catalog, hint, list or count of copies out. It's made just when the
   room has a loan, nobody waits for the title at its lender, and the copy would be free if it went
   back. Otherwise nothing changes, and the reason that's given is true.
-- **Waiting lists.** Nobody waits at a library that has a free copy, or doesn't hold the title. A
-  newcomer joins the back of the line, and only gets a copy if nobody is waiting. Freed copies go to
-  the front of the line, and removing a title cancels its whole list in order.
-- **Routes.** Every route in a trail starts at the reading room, goes along leads that the libraries
-  on it gave, and is no longer than it was hinted to be. A find's route is the last visit's, or is
-  empty if the book is on the reading room's own shelves.
-- **Hints.** After any additions and removals, the hints that a library sends match every title that
-  it still holds. They have just the bits of its catalog's filter, and of what its other neighbors
-  told it, a hop further off. Each of its leads comes from a layer that matches the title, and every
-  neighbor whose hints match has a lead at the nearest such layer. Working out new hints takes at
-  most six merges of filters for each neighbor.
-- **Exchanges.** When an exchange is over, every online library has the current hints of each online
-  neighbor, however messages were lost or overtaken. So a title has a hint at every library that's
-  up to three hops away through online libraries. That an exchange ends is only tested.
-- **Budgets.** A search's trail is never longer than its budget, and has no library twice. It asks
-  the nearest lead first. It gives up only when its budget is spent and a lead is left, and runs out
-  of leads only when none is left within three hops.
-- **The nearest copy.** Suppose that a free copy is within three hops, and that the libraries on the
-  way to it have current hints, don't change during the search, and answer whenever they're asked.
-  Then a search doesn't run out of leads, and doesn't settle for a copy that's further off, whatever
-  other libraries say. That the network carries those questions and answers, and that a search ends,
-  are only tested.
 
-The proofs take a title's bits as given, and don't say which spellings are the same title.
+Only a pass is proved to change the right rooms' loans. When a copy is borrowed, returned or lent to
+a waiting reader, the lender's side is proved, and which room gains or loses it is only tested.
 
 ## What's only tested
 - A script's whole report, apart from how its columns line up, is compared on drawn scripts with a
