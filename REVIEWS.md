@@ -70,3 +70,66 @@ examples have libraries A, B and C, with A linked to both of the others.
 - Files: empty, cut short, doubled, reached through a link, a folder, and a report fed back in.
 - Size: rings, hubs, random and fully linked networks, a million removals, 500,000 titles borrowed
   and returned, `--loss 99`, and the largest filters on 2,000 links, which took 2.9 GB.
+
+## 2027-01-08, of e5adc78
+A second review of the same code, which looked where the first didn't. One more bug, again about
+time. I found no wrong answer, lost loan or panic. The first review's bug is still open.
+
+### Bug: `copies` lines between requests take minutes, though they change no hint
+A county library with 2,000 branches has all its titles before the first request. It then gets a
+second copy of each, just before a branch borrows it:
+
+    awk 'BEGIN { n = 2000
+      print "library County"
+      for (i = 0; i < n; i++) print "library L" i "\nlink County, L" i "\nadd L" i ": Local " i
+      for (j = 0; j < 100000; j++) print "add County: Book " j
+      for (j = 0; j < 100000; j++) print "copies County, 2: Book " j "\nborrow L" j % n ": Book " j
+    }' > script
+    tmp/main script > report
+
+- **Right:** seconds. It's within the sizes for which README.md says about 4, and unlike the first
+  review's scripts, it has no new hint to spread once the requests begin. With the `borrow` lines
+  moved to the end, or `pause hints` before the first `copies`, it takes under a second and prints
+  the same report byte for byte.
+- **Seen:** 158 seconds. With `copies County, 1`, which changes nothing at all, it takes 139.
+
+README.md's figures are missed in these cases too, which I don't count as bugs:
+
+| Script | Seen |
+|-|-|
+| "A million loans and a million waits" on the first review's ring, with each of a million titles asked for by two of its holder's neighbors | 36 s and 2.7 GB, for a report of 880 MB. The stated 4 s and 600 MB fit two libraries and one title. |
+| That ring with `--loss 99`, a million titles first and then 100,000 requests | 215 s, against 18 s with `--loss 95` and 4 s with none. |
+| The same with `--hashes 32` and no loss | 10 s and 1.8 GB. README.md only warns of the memory for `--bits`. |
+| 10,000 branches that each link to a hub and at once ask it for a book | 30 s, against 0.1 s for the same report with the requests at the end. |
+
+### For the owner to decide
+None of these is a bug, but each could hurt a user. As above, A is linked to B and then to C.
+
+1. **Should "Out of leads" say that an offline library held hints back?** After `offline A` and
+   `add B: Emma`, `find C: Emma` prints just "Out of leads. 0 visits, 0 wasted." B is online, two
+   hops off, with a free copy. README.md says that a copy may be "behind a library that didn't
+   answer", but A is never asked, so nothing in the report shows that trying later would help.
+2. **Should a reader wait at one library while another's copies are free?** B has one "Emma" and C
+   has five, all out. Five readers at A visit both, and all join B's list. C's five copies come back
+   and sit free, and a sixth reader at A gets one at once, while the first five still wait.
+3. **Should different words be one title?** The first review has the reverse. After `add B: Masse`,
+   `borrow A: Maße` prints "Borrowed from B", though one is German for mass and the other for
+   measurements. If B adds both and removes "Masse", "Maße" and its hint go too, without a word.
+4. **Should names be compared as titles are?** Declare `library Zoë` with the accent typed as its
+   own character, and use it with the accent built in. The script is refused with `there's no
+   library called "Zoë" above this line`, though the two look the same.
+5. **Is the default `--bits` enough for a real village library?** In a ring of 50 libraries with six
+   neighbors and 5,000 titles each, 793 of 1,000 searches for a book three hops away give up. With
+   `--bits 1048576`, all find it. The last line says "100.0%", but each outcome blames the budget.
+
+### What I tried
+- NOTES.md's rule 9, against builds of 7e11314 (before loans) and de2e9ba (before passes). Each
+  printed the same bytes as today's on 1,000 random scripts of the lines that it knows. They had 2
+  to 40 libraries, up to 70% loss, seeds from the whole range, and 1, 3 or 32 hashes.
+- 1,000 more with passes, each then wound down by removing every title and returning every loan.
+  Made equaled returned, nobody was left waiting, and every hint was back to 0.0%.
+- Options: negative and extreme seeds, malformed and repeated ones, and ones after the file.
+- A full disk, closed input and output, a pipe as the file, a file name that isn't UTF-8, and a
+  byte-order mark in the middle of a script, which is refused with its line.
+- Size: a library going offline and online around each of 100,000 requests (3 s), one search of
+  10,000 visits (1 s), and 2,000 borrows of a title that 2,000 branches hold (27 s, 2 million visits).
