@@ -1,14 +1,7 @@
 # Notes
 
 ## Open questions about the spec
-- **May a pass go ahead of the lender's waiting list?** The ticket makes no exception for a list,
-  but a pass is for a new reader, and rule 8 says that nobody jumps the line. So we refuse it while
-  anyone waits for the title at that lender, even if the room that it's for is first in line.
-  `return` serves the list. The alternative is to exempt passes from rule 8.
-- **May a copy that its lender has withdrawn be passed on?** After `remove` or a lower `copies`, a
-  lender can have more copies out than it owns. A pass makes a new loan, ending the old one would
-  free no copy for it, and rule 7 says that only a free copy is lent. So we refuse it. The
-  alternative is to allow it, since no more copies would be out than before.
+None.
 
 ## Rules that must always hold
 1. I'm only told that a book is found after its holder has checked its real catalog for that title.
@@ -26,6 +19,8 @@
 9. A script with no `copies`, `borrow` or `return` prints the report that it did before there were
    loans. One with no `pass` prints the report that it did before there were passes.
 10. A passed copy still belongs to its lender, and goes back there when it's returned.
+11. A pass never goes ahead of the lender's list, even to the room that's first in line.
+12. A withdrawn copy isn't passed on: no pass is made while its lender has more out than it owns.
 
 ## Other rules
 - A search stays within three hops of the reading room, so "out of leads" says nothing about a copy
