@@ -961,3 +961,87 @@ test "a removed title isn't passed on until it's added again" with scenarios {
     ]
   })
 }
+
+const three_in_a_row =
+  "library Ashford\nlibrary Brill\nlibrary Cray\nlink Ashford, Brill\nlink Brill, Cray\n"
+
+test "spellings of a title share its copies, loans, list and hints" with scenarios {
+  lines = three_in_a_row + """
+    add Brill: Howard’s End
+    add Brill: Howard's End
+    borrow Ashford: Howard's  End
+    borrow Cray: HOWARD‘S\u{a0}END
+    return Ashford: howard’s end
+    pass Cray, Ashford: Howard's End
+    remove Brill: Howard's End
+    find Ashford: Howard’s End
+    """
+  report = """
+    Ashford asks to borrow "Howard's  End"
+      1  Ashford > Brill  hinted at 1 hop  has it
+      Borrowed from Brill, 1 hop away. 1 visit, 0 wasted.
+
+    Cray asks to borrow "HOWARD‘S\u{a0}END"
+      1  Cray > Brill  hinted at 1 hop  on loan  wasted
+      Out of leads. 1 visit, 1 wasted.
+      Waiting at Brill, number 1 in line.
+
+    Ashford returns "howard’s end" to Brill.
+    Brill lends "howard’s end" to Cray, which was waiting.
+
+    Cray passes "Howard's End" to Ashford, on loan from Brill.
+
+    Ashford asks for "Howard’s End"
+      Out of leads. 0 visits, 0 wasted.
+
+    3 requests: 1 found, 0 gave up, 2 out of leads.
+    2 visits, 1 wasted.
+    Loans: 3 made, 2 returned, 0 waiting.
+    Hints of 64 bits are 0.0% full at one hop, 0.0% at two and 0.0% at three.
+
+    """
+  expect_report(lines, report, "--bits 64")
+}
+
+test "spaces and the shape of quotes don't hide a book, but other marks count" with scenarios {
+  lines = three_in_a_row + """
+    add Brill: Kim \u{200b}
+    add Brill: “A” Is \u{200b} for\u{9}Alibi
+    add Brill: Howard’s End
+    add Brill: Emma # new
+    find Ashford: Kim
+    find Ashford: "A" Is for Alibi
+    find Ashford: Howards End
+    find Ashford: Emma
+    """
+  report = """
+    Ashford asks for "Kim"
+      1  Ashford > Brill  hinted at 1 hop  has it
+      Found at Brill, 1 hop away. 1 visit, 0 wasted.
+
+    Ashford asks for ""A" Is for Alibi"
+      1  Ashford > Brill  hinted at 1 hop  has it
+      Found at Brill, 1 hop away. 1 visit, 0 wasted.
+
+    Ashford asks for "Howards End"
+      Out of leads. 0 visits, 0 wasted.
+
+    Ashford asks for "Emma"
+      Out of leads. 0 visits, 0 wasted.
+
+    4 requests: 2 found, 0 gave up, 2 out of leads.
+    2 visits, 0 wasted.
+    Hints of 8,192 bits are 0.1% full at one hop, 0.0% at two and 0.0% at three.
+
+    """
+  expect_report(lines, report)
+}
+
+test "a title of just zero-width spaces and white space is missing" with scenarios {
+  start = each("add A", "copies A, 2", "remove A", "find A", "borrow A", "return A", "pass A, B")
+  with_tool(() => {
+    result =
+      run_command("", input: "{two_libraries}{start}: {each("\u{200b}", "\u{200b} \u{200b}")}")
+    expect result.exit_code == 1 and result.stderr.starts_with("reading-room: line 4: expected")
+  })
+}
