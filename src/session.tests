@@ -34,6 +34,28 @@ type Model {
 
 fn no_layers() -> Layers { [Set(), Set(), Set()] }
 
+// The book that a title stands for. The model only knows the case of ASCII letters.
+fn book_of(title: Str) -> Text {
+  var book = "", is_after_space = false
+  for char in title.chars {
+    if char == '\u{200b}' { continue }
+    if char.is_space() {
+      is_after_space = true
+      continue
+    }
+
+    if is_after_space and not book.is_empty() { book += " " }
+    is_after_space = false
+    book.push_char(match char {
+      '‘' | '’' => '\''
+      '“' | '”' => '"'
+      else => char.lower_ascii()
+    })
+  }
+
+  book
+}
+
 fn Model.run(edit self, statement: Statement) {
   printed = @lines.size
   match statement {
@@ -41,13 +63,13 @@ fn Model.run(edit self, statement: Statement) {
     :link(first, second) => for pair in [(first, second), (second, first)] {
       if not @heard.has(pair) { @heard[pair] = no_layers() }
     }
-    :add(name, title) => _ = @holdings.get_or_insert((name, title.lower_ascii()), 1)
+    :add(name, title) => _ = @holdings.get_or_insert((name, book_of(title)), 1)
     :copies(name, copies, title) => {
-      @holdings[(name, title.lower_ascii())] = copies
+      @holdings[(name, book_of(title))] = copies
       @serve(name, title)
     }
     :remove(name, title) => {
-      @holdings.swap_remove((name, title.lower_ascii()))
+      @holdings.swap_remove((name, book_of(title)))
       while @end_longest_wait(name, title) is some(wait) {
         @lines.push("{name} cancels {wait.room}'s wait for \"{title}\".")
       }
@@ -145,7 +167,7 @@ fn Model.request(edit self, home: Text, title: Text, is_borrow: Bool) {
     return
   }
 
-  book = title.lower_ascii()
+  book = book_of(title)
   var calls = List<Call>(), to_holder = List<Text>()
   if @free_copies(home, book) > 0 { to_holder = [home] }
   while to_holder.is_empty() and calls.size < @budget {
@@ -192,7 +214,7 @@ fn Model.request(edit self, home: Text, title: Text, is_borrow: Bool) {
 }
 
 fn Model.return_copy(edit self, room: Text, title: Text) {
-  oldest = @loans.find_where(loan => loan.room == room and loan.book == title.lower_ascii()) else {
+  oldest = @loans.find_where(loan => loan.room == room and loan.book == book_of(title)) else {
     @lines.push("{room} has no loan of \"{title}\".")
     return
   }
@@ -205,7 +227,7 @@ fn Model.return_copy(edit self, room: Text, title: Text) {
 
 // The old loan ends. The new one has to keep the rules of any loan, or else nothing changes.
 fn Model.pass(edit self, from: Text, to: Text, title: Text) {
-  book = title.lower_ascii()
+  book = book_of(title)
   oldest = @loans.find_where(loan => loan.room == from and loan.book == book) else {
     @lines.push("{from} has no loan of \"{title}\".")
     return
@@ -228,12 +250,12 @@ fn Model.pass(edit self, from: Text, to: Text, title: Text) {
 }
 
 fn Model.end_longest_wait(edit self, lender: Text, title: Text) -> Loan? {
-  book = title.lower_ascii()
+  book = book_of(title)
   @waits.remove(try @waits.find_where(wait => wait.lender == lender and wait.book == book))
 }
 
 fn Model.serve(edit self, lender: Text, title: Text) {
-  for _ in 0..@free_copies(lender, title.lower_ascii()) {
+  for _ in 0..@free_copies(lender, book_of(title)) {
     loan = @end_longest_wait(lender, title) else return
     @loans.push(loan)
     @lines.push("{lender} lends \"{title}\" to {loan.room}, which was waiting.")
@@ -401,19 +423,61 @@ fn line_of(statement: Statement) -> Text {
   }
 }
 
-test "a script's report is what it would be if hints spread after each line" (
-  small: SmallShape,
-  seed: u32,
-) {
+// The model doesn't line up its columns.
+fn without_padding(line: Str) -> Text { line.words().list().join(" ") }
+
+fn expect_report_of_model(small: SmallShape, seed: Int, statements: [Statement]) {
   shape = Shape { bits: small.bits, hashes: small.hashes }
   var session = Session(Network(shape, 0, seed), 5), model = Model { shape, budget: 5 }
-  for statement in draw_either_script(seed, has_loans: each(false, true)) {
+  for statement in statements {
     session.run_line(line_of(statement))
     model.run(statement)
   }
 
-  // The model doesn't line up its columns.
-  expect session.finish().lines().map(line => line.words().list().join(" ")) == model.report()
+  expect session.finish().lines().map(without_padding) == model.report().map(without_padding)
+}
+
+test "a script's report is what it would be if hints spread after each line" (
+  small: SmallShape,
+  seed: u32,
+) {
+  expect_report_of_model(small, seed, draw_either_script(seed, has_loans: each(false, true)))
+}
+
+// Gives a title quotes and spaces, and draws one of the ways in which that could be pasted.
+fn pasted(title: Str, edit rng: random.Rng) -> Text {
+  var typed = pick<Text>(edit rng, ["", "\u{200b} "])
+  for char in "\"{title}\" isn't it".chars {
+    typed += match char {
+      ' ' => pick<Text>(edit rng, [" ", "  ", "\u{a0}", "\u{2009}\u{3000}", " \u{200b} "])
+      '\'' => pick<Text>(edit rng, ["'", "‘", "’"])
+      '"' => pick<Text>(edit rng, ["\"", "“", "”"])
+      else => if rng.below(10) == 0 { "\u{200b}{char}" } else { "{char}" }
+    }
+  }
+
+  typed + pick<Text>(edit rng, ["", " \u{200b}"])
+}
+
+test "all spellings of a title are one book, and each line is reported in its own" (
+  small: SmallShape,
+  seed: u32,
+) {
+  var rng = random.new(seed), statements = List<Statement>()
+  for statement in draw_lending_script(seed) {
+    statements.push(match statement {
+      :add(name, title) => :add(name, pasted(title, edit rng))
+      :copies(name, copies, title) => :copies(name, copies, pasted(title, edit rng))
+      :remove(name, title) => :remove(name, pasted(title, edit rng))
+      :find(name, title) => :find(name, pasted(title, edit rng))
+      :borrow(name, title) => :borrow(name, pasted(title, edit rng))
+      :return_copy(name, title) => :return_copy(name, pasted(title, edit rng))
+      :pass(from, to, title) => :pass(from, to, pasted(title, edit rng))
+      else => statement
+    })
+  }
+
+  expect_report_of_model(small, seed, statements)
 }
 
 fn report_with_loss(statements: [Statement], seed: Int, is_eager: Bool) -> Text {
