@@ -17,10 +17,12 @@ None.
    that the report shows, however messages are lost, late or repeated.
 8. No copy sits free while someone waits for it at that library, and nobody jumps the line.
 9. A script with no `copies`, `borrow` or `return` prints the report that it did before there were
-   loans. One with no `pass` prints the report that it did before there were passes.
+   loans. One with no `pass` prints the report that it did before there were passes. This yields
+   only to today's rules for a title's spelling.
 10. A passed copy still belongs to its lender, and goes back there when it's returned.
 11. A pass never goes ahead of the lender's list, even to the room that's first in line.
 12. A withdrawn copy isn't passed on: no pass is made while its lender has more out than it owns.
+13. Spellings of one title share their copies, loans, waiting list and hints.
 
 ## Other rules
 - A search stays within three hops of the reading room, so "out of leads" says nothing about a copy
@@ -31,9 +33,8 @@ None.
 - A search stops at the first holder that confirms a free copy.
 - A holder's distance is the length of the route that the search took. If hints are out of date,
   that can be "2 hops away" for a neighbor.
-- Titles are compared without case, spaces at either end, or how an accent was typed. A doubled or
-  no-break space inside a title counts, and case follows Unicode's default rules, so Turkish "IŞIK"
-  isn't "Işık".
+- White space in a title is whatever Unicode calls so. Other invisible characters than U+200B count,
+  such as a joiner or a soft hyphen, and so do other quotes than the four that README.md gives.
 - "Nearest" is counted from the reading room: the hops so far plus the hops that the hint promises.
   In a tie, the link that was declared first wins.
 - A question is sent three times before its library counts as not answering, and that's one visit.

@@ -28,7 +28,7 @@ line. A line that starts with `#` is a comment.
 |-|-|
 | `library NAME` | Declares a library. A name may have spaces, but no comma or colon. |
 | `link NAME, NAME` | Makes two libraries neighbors. |
-| `add NAME: TITLE`, `remove NAME: TITLE` | Changes a catalog. Case doesn't count in a title. |
+| `add NAME: TITLE`, `remove NAME: TITLE` | Changes a catalog. |
 | `copies NAME, COUNT: TITLE` | Sets how many copies it owns, from 1 to 1000000. `add` gives a new title one. |
 | `find NAME: TITLE` | Searches for a free copy from that library's reading room. |
 | `borrow NAME: TITLE` | Makes the same search, and borrows the copy or joins a waiting list. |
@@ -37,6 +37,15 @@ line. A line that starts with `#` is a comment.
 | `budget VISITS` | Sets the budget of the searches below. |
 | `offline NAME`, `online NAME` | Cuts a library off, or brings it back. Its neighbors keep its old hints. |
 | `pause hints`, `resume hints` | Stops hints from spreading, so that they go out of date. |
+
+Titles are compared, and hinted, in a plain spelling. The report spells each as its line does.
+- Zero-width spaces (U+200B) are dropped. If only white space is left, the title is missing.
+- Any run of white space, such as tabs and no-break spaces, is one space, or nothing at either end.
+- ‘ and ’ are ', and “ and ” are ".
+- Case doesn't count, and nor does how an accent was typed.
+
+All other differences count, so "Howards End" isn't "Howard's End", and "Emma # new" isn't "Emma".
+Case follows Unicode's default rules, by which "IŞIK" isn't "Işık", and "Maße" is "Masse".
 
 | Option | Default | What it sets |
 |-|-|-|

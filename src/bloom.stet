@@ -5,12 +5,23 @@ import splitmix
 import unicode
 import xxh
 
-// A title in the form that catalogs compare, in which case and surrounding spaces don't count.
+// A title in the form that catalogs compare, which is its plain spelling without case.
 pub type Title { key: Text }
 
 pub Title is Equal
 
-pub fn Title.new(typed: Str) -> Title { Title { key: unicode.name_key(typed) } }
+pub fn Title.new(typed: Str) -> Title { Title { key: unicode.name_key(plain_spelling(typed)) } }
+
+// Takes out the differences that pasting brings: zero-width spaces, the kind and amount of white
+// space, and curly quotes.
+pub fn plain_spelling(typed: Str) -> Text {
+  unicode.words(typed.replace("\u{200b}", ""))
+    .join(" ")
+    .replace("‘", "'")
+    .replace("’", "'")
+    .replace("“", "\"")
+    .replace("”", "\"")
+}
 
 // Hints are meant to be small. Each link keeps six filters, so a large network can run out of
 // memory within these limits.
