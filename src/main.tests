@@ -1045,3 +1045,32 @@ test "a title of just zero-width spaces and white space is missing" with scenari
     expect result.exit_code == 1 and result.stderr.starts_with("reading-room: line 4: expected")
   })
 }
+
+test "a carriage return ends a line, alone or before a line feed" with scenarios {
+  lines = "# Saved with carriage returns\rlibrary Ashford\rlibrary Brill\r\nlink Ashford, Brill\nadd Brill: Emma\radd Brill: Kim\r\rfind Ashford: Emma\rfind Ashford: Kim\r"
+  report = """
+    Ashford asks for "Emma"
+      1  Ashford > Brill  hinted at 1 hop  has it
+      Found at Brill, 1 hop away. 1 visit, 0 wasted.
+
+    Ashford asks for "Kim"
+      1  Ashford > Brill  hinted at 1 hop  has it
+      Found at Brill, 1 hop away. 1 visit, 0 wasted.
+
+    2 requests: 2 found, 0 gave up, 0 out of leads.
+    2 visits, 0 wasted.
+    Hints of 8,192 bits are 0.0% full at one hop, 0.0% at two and 0.0% at three.
+
+    """
+  expect_report(lines, report)
+}
+
+test "a mistake's line number counts every kind of ending" with scenarios {
+  with_tool(() => {
+    expect run_command("", input: "# A comment\rlibrary Ashford\r\n\rfind Brill: Emma\r")
+      == CommandResult {
+        exit_code: 1,
+        stderr: "reading-room: line 4: there's no library called \"Brill\" above this line\n",
+      }
+  })
+}
