@@ -1,4 +1,5 @@
 // These tests run the real main on a simulated machine.
+import random
 import server/scenarios { CommandResult, run_command }
 
 const valley: [u8] = embed "../examples/valley.txt"
@@ -1072,5 +1073,28 @@ test "a mistake's line number counts every kind of ending" with scenarios {
         exit_code: 1,
         stderr: "reading-room: line 4: there's no library called \"Brill\" above this line\n",
       }
+  })
+}
+
+// Ends each line in one of the three ways.
+fn with_mixed_endings(lines: [Str], seed: Int) -> Text {
+  var rng = random.new(seed), text = ""
+  endings: List<Text> = ["\r", "\r\n", "\n"]
+  for line in lines {
+    text += line
+
+    // A line feed can't end a blank line after a carriage return, since those two are one ending.
+    text += endings[rng.below(if text.ends_with("\r") { 2 } else { 3 })]
+  }
+
+  text
+}
+
+test "however a script's lines end, it has the same report or the same mistake" (seed: u32)
+    with scenarios {
+  script = valley.utf8_lossy() + each("", "\n\n\nfind Nowhere: Emma\n")
+  with_tool(() => {
+    expect run_command("", input: with_mixed_endings(script.lines(), seed))
+      == run_command("", input: script)
   })
 }
