@@ -18,7 +18,7 @@ None.
 8. No copy sits free while someone waits for it at that library, and nobody jumps the line.
 9. A script with no `copies`, `borrow` or `return` prints the report that it did before there were
    loans. One with no `pass` prints the report that it did before there were passes. This yields
-   only to today's rules for a title's spelling.
+   only to today's rules for a title's spelling and a line's ending.
 10. A passed copy still belongs to its lender, and goes back there when it's returned.
 11. A pass never goes ahead of the lender's list, even to the room that's first in line.
 12. A withdrawn copy isn't passed on: no pass is made while its lender has more out than it owns.
@@ -66,7 +66,7 @@ None.
 - Repeating a `link`, `offline`, `online`, `pause hints` or `resume hints` changes nothing.
 - Library names have to be spelled as they were declared, in the same case.
 - An offline library's catalog can still change. A request there is reported as not searched.
-- A `#` later in a line is part of its name or title. So is a carriage return with no line feed.
+- A `#` later in a line is part of its name or title.
 - A script with a mistake prints no report, only the first mistake and its line.
 - Control characters and direction marks in names and titles are printed as U+FFFD in the report,
   and escaped in a mistake's message.

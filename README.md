@@ -22,7 +22,8 @@ Try `--bits 4` for false leads, or `--loss 30` for a bad line.
 
 ## Scripts
 A script comes from a file or standard input, and runs from top to bottom. Hints spread after each
-line. A line that starts with `#` is a comment.
+line. A line that starts with `#` is a comment. A line ends in a line feed, a carriage return, or a
+carriage return and then a line feed, and a script may mix them.
 
 | Line | What it does |
 |-|-|

@@ -35,9 +35,12 @@ fn main() -> u8 {
   var session = Session(Network(shape, options.loss, options.seed), options.budget)
 
   var line_number = 0
-  io.reader_or_stdin(options.file?.path()).each_line(line => {
-    line_number += 1
-    session.run_line(line)
+  io.reader_or_stdin(options.file?.path()).each_line(lines => {
+    // The reader ends a line at LF or CR LF. Any CR that it leaves ends one too.
+    for line in lines.split('\r') {
+      line_number += 1
+      session.run_line(line)
+    }
   }) catch e {
     return match e {
       Mistake(mistake) => report_error(1, "line {line_number}: {mistake.message}")
