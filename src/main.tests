@@ -1098,3 +1098,61 @@ test "however a script's lines end, it has the same report or the same mistake" 
       == run_command("", input: script)
   })
 }
+
+test "a name is the same however its accent was typed, and is printed as declared" with scenarios {
+  lines = """
+    library Ashford
+    library St Zo\u{eb}
+    link Ashford, St Zoe\u{308}
+    add St Zoe\u{308}: Emma
+    borrow Ashford: Emma
+    pass Ashford, St Zoe\u{308}: Emma
+    return St Zo\u{eb}: Emma
+    offline St Zoe\u{308}
+    find Ashford: Emma
+    find St Zoe\u{308}: Emma
+    """
+  report = """
+    Ashford asks to borrow "Emma"
+      1  Ashford > St Zo\u{eb}  hinted at 1 hop  has it
+      Borrowed from St Zo\u{eb}, 1 hop away. 1 visit, 0 wasted.
+
+    Ashford passes "Emma" to St Zo\u{eb}, on loan from St Zo\u{eb}.
+
+    St Zo\u{eb} returns "Emma" to St Zo\u{eb}.
+
+    Ashford asks for "Emma"
+      1  Ashford > St Zo\u{eb}  hinted at 1 hop  no answer  wasted
+      Out of leads. 1 visit, 1 wasted (1 unanswered).
+
+    St Zo\u{eb} asks for "Emma"
+      Not searched: St Zo\u{eb} is offline.
+
+    3 requests: 1 found, 0 gave up, 1 out of leads, 1 not searched.
+    2 visits, 1 wasted (1 unanswered).
+    Loans: 2 made, 2 returned, 0 waiting.
+    Hints of 8,192 bits are 0.0% full at one hop, 0.0% at two and 0.0% at three.
+
+    """
+  expect_report(lines, report)
+}
+
+test "two spellings of a name can't be declared, linked or passed between" with scenarios {
+  (line, message) = each(
+    ("library Zo\u{eb}", "\"Zo\u{eb}\" is declared twice"),
+    ("link Zo\u{eb}, Zoe\u{308}", "\"Zoe\u{308}\" can't be its own neighbor"),
+    ("pass Zo\u{eb}, Zoe\u{308}: Emma", "\"Zoe\u{308}\" can't pass a book to itself"),
+    ("remove Zo\u{eb}: Emma", "\"Zoe\u{308}\" doesn't hold \"Emma\""),
+  )
+  with_tool(() => {
+    expect run_command("", input: "library Zoe\u{308}\n{line}\n")
+      == CommandResult { exit_code: 1, stderr: "reading-room: line 2: {message}\n" }
+  })
+}
+
+test "accents, case, spaces and quotes still tell names apart" with scenarios {
+  other = each("St Zoe's", "St zoë's", "St  Zoë's", "St\u{a0}Zoë's", "St Zoë’s", "St Zo\u{200b}ë's")
+  with_tool(() => {
+    expect run_command("", input: "library St Zoë's\nlibrary {other}\n").exit_code == 0
+  })
+}
