@@ -480,6 +480,50 @@ test "all spellings of a title are one book, and each line is reported in its ow
   expect_report_of_model(small, seed, statements)
 }
 
+// The ways to type one letter with two accents.
+const accented: List<Text> = [
+  "\u{1ec7}",
+  "\u{1eb9}\u{302}",
+  "\u{ea}\u{323}",
+  "e\u{323}\u{302}",
+  "e\u{302}\u{323}",
+]
+
+// Returns a script's report, with an accented letter in front of each name. It's spelled as
+// `declared` where the library is declared, and as any of `used` on the other lines.
+fn report_with_accents(seed: Int, declared: Str, used: [Text]) -> Text {
+  var rng = random.new(seed), session = Session(Network(Shape { bits: 16, hashes: 2 }, 0, seed), 5)
+  for statement in draw_lending_script(seed) {
+    first = pick(edit rng, used)
+    second = pick(edit rng, used)
+    session.run_line(line_of(match statement {
+      :library(name) => :library(declared + name)
+      :link(name, other) => :link(first + name, second + other)
+      :add(name, title) => :add(first + name, title)
+      :copies(name, copies, title) => :copies(first + name, copies, title)
+      :remove(name, title) => :remove(first + name, title)
+      :find(name, title) => :find(first + name, title)
+      :borrow(name, title) => :borrow(first + name, title)
+      :return_copy(name, title) => :return_copy(first + name, title)
+      :pass(from, to, title) => :pass(first + from, second + to, title)
+      :offline(name) => :offline(first + name)
+      :online(name) => :online(first + name)
+      :budget(_) | :pause_hints | :resume_hints => statement
+    }))
+  }
+
+  session.finish()
+}
+
+test "any line may spell a name's accents its own way, and the report has them as declared" (
+  seed: u32,
+) {
+  declared = accented[Int(seed) % accented.size]
+  report = report_with_accents(seed, declared, accented)
+  expect report == report_with_accents(seed, declared, [declared])
+  expect accented.all(spelling => spelling == declared or not report.contains(spelling))
+}
+
 fn report_with_loss(statements: [Statement], seed: Int, is_eager: Bool) -> Text {
   var session = Session(Network(Shape { bits: 16, hashes: 2 }, 40, seed), 5)
   for statement in statements {
