@@ -18,7 +18,7 @@ None.
 8. No copy sits free while someone waits for it at that library, and nobody jumps the line.
 9. A script with no `copies`, `borrow` or `return` prints the report that it did before there were
    loans. One with no `pass` prints the report that it did before there were passes. This yields
-   only to today's rules for a title's spelling and a line's ending.
+   only to today's rules for a title's spelling, a name's accents and a line's ending.
 10. A passed copy still belongs to its lender, and goes back there when it's returned.
 11. A pass never goes ahead of the lender's list, even to the room that's first in line.
 12. A withdrawn copy isn't passed on: no pass is made while its lender has more out than it owns.
@@ -64,7 +64,8 @@ None.
 - The totals have a line for loans if the script has a `borrow`, even one that wasn't searched.
 - A count of copies is plain digits, with no sign or commas.
 - Repeating a `link`, `offline`, `online`, `pause hints` or `resume hints` changes nothing.
-- Library names have to be spelled as they were declared, in the same case.
+- Two names are the same just if Unicode calls them canonically equivalent, so the ångström sign is
+  also Å. A mistake spells a name as it was declared, but a second declaration as its own line does.
 - An offline library's catalog can still change. A request there is reported as not searched.
 - A `#` later in a line is part of its name or title.
 - A script with a mistake prints no report, only the first mistake and its line.

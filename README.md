@@ -39,6 +39,9 @@ carriage return and then a line feed, and a script may mix them.
 | `offline NAME`, `online NAME` | Cuts a library off, or brings it back. Its neighbors keep its old hints. |
 | `pause hints`, `resume hints` | Stops hints from spreading, so that they go out of date. |
 
+A name is the same however its accents were typed, and the report spells it as it was declared. Its
+case and the spaces inside it count.
+
 Titles are compared, and hinted, in a plain spelling. The report spells each as its line does.
 - Zero-width spaces (U+200B) are dropped. If only white space is left, the title is missing.
 - Any run of white space, such as tabs and no-break spaces, is one space, or nothing at either end.

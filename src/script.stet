@@ -4,7 +4,7 @@ import ./bloom
 import ./catalog { Copies }
 import ./neighbors { Name }
 
-// A title is kept as it was typed, for the report.
+// Names and titles are kept as they were typed, for the report.
 pub type Statement =
   | library(Name)
   | link(Name, Name)

@@ -1,4 +1,5 @@
 // Runs a script's lines on a simulated network.
+import unicode
 import ./bloom { Title }
 import ./neighbors { Name }
 import ./network { Network }
@@ -7,6 +8,8 @@ import ./script { Mistake, Statement }
 
 pub type Session {
   network: Network,
+  // Each library's name as it was declared, by its form with the accents built in.
+  names: Map<Text, Name> = Map(),
   budget: Size,
   are_hints_paused: Bool = false,
   report: Report = Report(),
@@ -28,43 +31,45 @@ pub fn Session.finish(edit self) -> Text {
 fn Session.run(edit self, statement: Statement) {
   match statement {
     :library(name) => {
-      if @network.libraries.has(name) { fail Mistake { message: "\"{name}\" is declared twice" } }
+      key = unicode.nfc(name)
+      if @names.has(key) { fail Mistake { message: "\"{name}\" is declared twice" } }
+      @names[key] = name
       @network.add_library(name)
     }
-    :link(first, second) => {
-      @check_declared(first)
-      @check_declared(second)
+    :link(typed_first, typed_second) => {
+      first = @declared_name(typed_first)
+      second = @declared_name(typed_second)
       if first == second {
         fail Mistake { message: "\"{first}\" can't be its own neighbor" }
       }
 
       @network.link(first, second)
     }
-    :add(name, title) => {
-      @check_declared(name)
+    :add(typed, title) => {
+      name = @declared_name(typed)
       @network.add_title(name, Title(title))
     }
-    :copies(name, copies, title) => {
-      @check_declared(name)
+    :copies(typed, copies, title) => {
+      name = @declared_name(typed)
       @report.add_served(name, title, @network.set_copies(name, Title(title), copies))
     }
-    :remove(name, title) => {
-      @check_declared(name)
+    :remove(typed, title) => {
+      name = @declared_name(typed)
       canceled = @network.remove_title(name, Title(title))
         else fail Mistake { message: "\"{name}\" doesn't hold \"{title}\"" }
 
       @report.add_canceled(name, title, canceled)
     }
-    :find(name, title) => {
-      @check_declared(name)
+    :find(typed, title) => {
+      name = @declared_name(typed)
       @request(:find, name, title)
     }
-    :borrow(name, title) => {
-      @check_declared(name)
+    :borrow(typed, title) => {
+      name = @declared_name(typed)
       @request(:borrow, name, title)
     }
-    :return_copy(name, title) => {
-      @check_declared(name)
+    :return_copy(typed, title) => {
+      name = @declared_name(typed)
       if @network.return_copy(name, Title(title)) is some((lender, served)) {
         @report.add_return(name, title, lender)
         @report.add_served(lender, title, served)
@@ -72,22 +77,22 @@ fn Session.run(edit self, statement: Statement) {
         @report.add_no_loan(name, title)
       }
     }
-    :pass(from, to, title) => {
-      @check_declared(from)
-      @check_declared(to)
+    :pass(typed_from, typed_to, title) => {
+      from = @declared_name(typed_from)
+      to = @declared_name(typed_to)
       if from == to {
         fail Mistake { message: "\"{from}\" can't pass a book to itself" }
       }
 
       @report.add_pass(from, to, title, @network.pass_copy(from, to, Title(title)))
     }
-    :offline(name) => {
-      @check_declared(name)
+    :offline(typed) => {
+      name = @declared_name(typed)
       @catch_up()
       @network.take_offline(name)
     }
-    :online(name) => {
-      @check_declared(name)
+    :online(typed) => {
+      name = @declared_name(typed)
       @network.bring_online(name)
     }
     :budget(visits) => @budget = visits
@@ -122,8 +127,8 @@ fn Session.catch_up(edit self) {
   if not @are_hints_paused { @network.exchange_hints() }
 }
 
-fn Session.check_declared(self, name: Name) {
-  if not @network.libraries.has(name) {
-    fail Mistake { message: "there's no library called \"{name}\" above this line" }
-  }
+// The network and the report only know a name as it was declared.
+fn Session.declared_name(self, typed: Str) -> Name {
+  @names.get(unicode.nfc(typed))
+    else fail Mistake { message: "there's no library called \"{typed}\" above this line" }
 }
