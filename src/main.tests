@@ -1156,3 +1156,55 @@ test "accents, case, spaces and quotes still tell names apart" with scenarios {
     expect run_command("", input: "library St Zoë's\nlibrary {other}\n").exit_code == 0
   })
 }
+
+test "a new count of copies keeps a title's hint, and a new title gets one" with scenarios {
+  lines = three_in_a_row + """
+    find Ashford: Emma
+    copies Cray, 1: Emma
+    borrow Ashford: Emma
+    copies Cray, 1: Emma
+    borrow Brill: Emma
+    copies Cray, 3: Emma
+    find Ashford: Emma
+    remove Cray: Emma
+    find Ashford: Emma
+    copies Cray, 3: Emma
+    borrow Ashford: Emma
+    """
+  report = """
+    Ashford asks for "Emma"
+      Out of leads. 0 visits, 0 wasted.
+
+    Ashford asks to borrow "Emma"
+      1  Ashford > Brill         hinted at 2 hops  not here
+      2  Ashford > Brill > Cray  hinted at 2 hops  has it
+      Borrowed from Cray, 2 hops away. 2 visits, 0 wasted.
+
+    Brill asks to borrow "Emma"
+      1  Brill > Cray  hinted at 1 hop  on loan  wasted
+      Out of leads. 1 visit, 1 wasted.
+      Waiting at Cray, number 1 in line.
+
+    Cray lends "Emma" to Brill, which was waiting.
+
+    Ashford asks for "Emma"
+      1  Ashford > Brill         hinted at 2 hops  not here
+      2  Ashford > Brill > Cray  hinted at 2 hops  has it
+      Found at Cray, 2 hops away. 2 visits, 0 wasted.
+
+    Ashford asks for "Emma"
+      Out of leads. 0 visits, 0 wasted.
+
+    Ashford asks to borrow "Emma"
+      1  Ashford > Brill         hinted at 2 hops  not here
+      2  Ashford > Brill > Cray  hinted at 2 hops  has it
+      Borrowed from Cray, 2 hops away. 2 visits, 0 wasted.
+
+    6 requests: 3 found, 0 gave up, 3 out of leads.
+    7 visits, 1 wasted.
+    Loans: 3 made, 0 returned, 0 waiting.
+    Hints of 64 bits are 1.2% full at one hop, 1.2% at two and 0.0% at three.
+
+    """
+  expect_report(lines, report, "--bits 64")
+}

@@ -41,6 +41,17 @@ awk 'BEGIN {
 }' | (ulimit -t 15; "$PROGRAM") > out
 grep -qxF '600 requests: 600 found, 0 gave up, 0 out of leads.' out
 
+# The county library gets a second copy of each of its 100,000 titles, just before a branch borrows
+# it. That takes about one of the 15 seconds that it's allowed.
+awk 'BEGIN {
+  n = 2000
+  print "library County"
+  for (i = 0; i < n; i++) print "library L" i "\nlink County, L" i "\nadd L" i ": Local " i
+  for (j = 0; j < 100000; j++) print "add County: Book " j
+  for (j = 0; j < 100000; j++) print "copies County, 2: Book " j "\nborrow L" j % n ": Book " j
+}' | (ulimit -t 15; "$PROGRAM") > out
+grep -qxF 'Loans: 100,000 made, 0 returned, 0 waiting.' out
+
 # 200,000 readers wait for one copy. Half are served by returns, and all but 1,000 of the rest by
 # new copies. That takes about one of the 15 seconds that it's allowed.
 awk 'BEGIN {
