@@ -569,3 +569,22 @@ test "two scripts in which the hints that were sent once changed a search's luck
   expect_same_when_eager(0)
   expect_same_with_repeats(7)
 }
+
+test "a library has no hints to work out again unless its filter or its links have changed" (
+  small: SmallShape,
+  seed: u32,
+) {
+  var session = Session(Network(Shape { bits: small.bits, hashes: small.hashes }, 0, seed), 5)
+  for statement in draw_lending_script(seed) {
+    session.catch_up()
+    before = copy session.network.libraries
+    session.run_line(line_of(statement))
+    for name, was in before {
+      now = session.network.libraries[name]
+      if now.catalog.filter.bits == was.catalog.filter.bits
+          and now.neighbors.by_name.size == was.neighbors.by_name.size {
+        expect now.needs_revision == was.needs_revision
+      }
+    }
+  }
+}
