@@ -56,11 +56,18 @@ pub fn CountingFilter.new() -> CountingFilter {
   CountingFilter { bits: BitSet.new(), counts: Map() }
 }
 
-pub fn CountingFilter.add(edit self, pattern: [Size]) {
+pub spec fn CountingFilter.has_same_bits(self, other: CountingFilter) -> Bool {
+  every bit: Int { @bits.has(bit) == other.bits.has(bit) }
+}
+
+// Returns true if that set a new bit.
+pub fn CountingFilter.add(edit self, pattern: [Size]) -> Bool {
+  claim result or @has_same_bits(old self)
   claim every bit: Int {
     @uses(bit) == (old self).uses(bit) + pattern.count(each => each == bit)
   }
 
+  is_new = not matches(@bits, pattern)
   for done, added in pattern {
     invariant every bit: Int {
       @uses(bit) == (old self).uses(bit) + pattern[..done].count(each => each == bit)
@@ -68,14 +75,19 @@ pub fn CountingFilter.add(edit self, pattern: [Size]) {
 
     @count(added, 1)
   }
+
+  is_new
 }
 
-pub fn CountingFilter.remove(edit self, pattern: [Size]) {
+// Returns true if that cleared a bit.
+pub fn CountingFilter.remove(edit self, pattern: [Size]) -> Bool {
+  claim result or @has_same_bits(old self)
   claim every bit: Int {
     @uses(bit) == (old self).uses(bit) - pattern.count(each => each == bit)
   }
 
   for removed in pattern { @count(removed, -1) }
+  not matches(@bits, pattern)
 }
 
 fn CountingFilter.count(edit self, bit: Size, change: Int) {

@@ -20,8 +20,10 @@ pub fn Catalog.new(owner: Str, shape: Shape) -> Catalog { Catalog { owner, shape
 // How many copies the library owns, whether or not they're on loan.
 pub fn Catalog.copies(self, title: Title) -> Size { @titles.get(title) else 0 }
 
-// Gives a new title one copy. Does nothing if the catalog already has the title.
-pub fn Catalog.add(edit self, title: Title) {
+// Gives a new title one copy. Does nothing if the catalog already has the title. Returns true if
+// the filter's bits have changed.
+pub fn Catalog.add(edit self, title: Title) -> ignorable Bool {
+  claim result or @filter.has_same_bits(old @filter)
   claim every other: Title {
     @titles.has(other) == (other == title or (old @titles).has(other))
   }
@@ -30,28 +32,29 @@ pub fn Catalog.add(edit self, title: Title) {
     @copies(other) == max((old self).copies(other), if other == title { 1 } else { 0 })
   }
 
-  if not @titles.has(title) { @set_copies(title, 1) }
+  not @titles.has(title) and @set_copies(title, 1)
 }
 
-// Adds the title if it's new.
-pub fn Catalog.set_copies(edit self, title: Title, copies: Copies) {
+// Adds the title if it's new. Returns true if the filter's bits have changed.
+pub fn Catalog.set_copies(edit self, title: Title, copies: Copies) -> ignorable Bool {
+  claim result or @filter.has_same_bits(old @filter)
   claim every other: Title {
     @copies(other) == if other == title { copies } else { (old self).copies(other) }
   }
 
-  if @titles.put(title, copies) is none { @filter.add(@shape.pattern(title)) }
+  @titles.put(title, copies) is none and @filter.add(@shape.pattern(title))
 }
 
-// Returns false if the catalog doesn't have the title.
-pub fn Catalog.remove(edit self, title: Title) -> Bool {
-  claim result == (old @titles).has(title)
+// Returns whether the filter's bits have changed, or none if the catalog doesn't have the title.
+pub fn Catalog.remove(edit self, title: Title) -> Bool? {
+  claim (result is not none) == (old @titles).has(title)
+  claim result == true or @filter.has_same_bits(old @filter)
   claim every other: Title {
     @titles.has(other) == (other != title and (old @titles).has(other))
   }
 
-  if @titles.swap_remove(title) is none { return false }
+  if @titles.swap_remove(title) is none { return none }
   @filter.remove(@shape.pattern(title))
-  true
 }
 
 // Whatever was added or removed before, the filter matches every title that's in the catalog.

@@ -21,7 +21,8 @@ test "the filter always has just the bits of the titles that are held" (
         catalog.set_copies(title_of(book), copies)
         held[book] = copies
       }
-      :remove(book) => expect catalog.remove(title_of(book)) == (held.swap_remove(book) is not none)
+      :remove(book) =>
+        expect (catalog.remove(title_of(book)) is not none) == (held.swap_remove(book) is not none)
     }
 
     needed = held.keys().flat_map(book => shape.pattern(title_of(book)))
@@ -38,7 +39,7 @@ test "a bit that a thousand titles share lasts until the last is removed" {
   for book in 0..1000 { catalog.add(title_of(book)) }
   for book in 0..1000 {
     expect catalog.filter.bits.has(0)
-    expect catalog.remove(title_of(book))
+    expect catalog.remove(title_of(book)) == (book == 999)
   }
 
   expect catalog.filter.bits.is_empty()

@@ -90,6 +90,7 @@ pub fn Library.name(self) -> Str { @catalog.owner }
 pub spec fn Library.search(self, id: SearchId) -> Search? { @errands.get(id)?.search }
 
 pub fn Library.add_neighbor(edit self, name: Str) {
+  if @neighbors.by_name.has(name) { return }
   @neighbors.add(name)
   @needs_revision = true
 }
@@ -99,8 +100,7 @@ pub fn Library.add_title(edit self, title: Title) {
     @catalog.titles.has(other) == (other == title or (old @catalog).titles.has(other))
   }
 
-  @catalog.add(title)
-  @needs_revision = true
+  if @catalog.add(title) { @needs_revision = true }
 }
 
 // Returns the waiting rooms that it then lends to.
@@ -108,8 +108,7 @@ pub fn Library.set_copies(edit self, title: Title, copies: Copies) -> List<Name>
   claim @catalog.copies(title) == copies and @has_served(result, title, old @loans, returned: 0)
   claim identical(@loans.borrowed, old @loans.borrowed)
 
-  @catalog.set_copies(title, copies)
-  @needs_revision = true
+  if @catalog.set_copies(title, copies) { @needs_revision = true }
   @loans.serve_waiting(title, copies)
 }
 
@@ -125,8 +124,8 @@ pub fn Library.remove_title(edit self, title: Title) -> List<Name>? {
   claim @loans.copies_out(title) == (old @loans).copies_out(title)
   claim @loans.is_same_except(title, old @loans) and identical(@loans.borrowed, old @loans.borrowed)
 
-  @needs_revision = true
-  if @catalog.remove(title) { @loans.waiting.pop_all(title) } else { none }
+  if try @catalog.remove(title) { @needs_revision = true }
+  @loans.waiting.pop_all(title)
 }
 
 // Whether an envelope takes a neighbor the latest edition of its hints.

@@ -175,30 +175,32 @@ pub fn Network.add_library(edit self, name: Name) {
 pub fn Network.link(edit self, first: Name, second: Name) {
   require first != second
 
+  if @libraries[first].neighbors.by_name.has(second) { return }
   @stirred.extend([first, second])
   @libraries[first].add_neighbor(second)
   @libraries[second].add_neighbor(first)
 }
 
 pub fn Network.add_title(edit self, name: Name, title: Title) {
-  @stirred.add(name)
   @libraries[name].add_title(title)
+  if @libraries[name].needs_revision { @stirred.add(name) }
 }
 
 // Returns the waiting rooms that the library then lends to.
 pub fn Network.set_copies(edit self, name: Name, title: Title, copies: Copies) -> List<Name> {
   claim @libraries[name].has_served(result, title, (old @libraries)[name].loans, returned: 0)
 
-  @stirred.add(name)
   served = @libraries[name].set_copies(title, copies)
+  if @libraries[name].needs_revision { @stirred.add(name) }
   deliver_copies(edit @libraries, name, title, served)
   served
 }
 
 // Returns the rooms whose waits are canceled, or none if the library doesn't hold the title.
 pub fn Network.remove_title(edit self, name: Name, title: Title) -> List<Name>? {
-  @stirred.add(name)
-  @libraries[name].remove_title(title)
+  canceled = @libraries[name].remove_title(title)
+  if @libraries[name].needs_revision { @stirred.add(name) }
+  canceled
 }
 
 pub fn Network.is_online(self, name: Str) -> Bool { not @offline.has(name) }
@@ -207,7 +209,7 @@ pub fn Network.is_online(self, name: Str) -> Bool { not @offline.has(name) }
 pub fn Network.take_offline(edit self, name: Name) { @offline.add(name) }
 
 pub fn Network.bring_online(edit self, name: Name) {
-  @offline.swap_remove(name)
+  if not @offline.swap_remove(name) { return }
   @stirred.add(name)
   @stirred.extend(@libraries[name].neighbors.by_name.keys())
 }
