@@ -1208,3 +1208,82 @@ test "a new count of copies keeps a title's hint, and a new title gets one" with
     """
   expect_report(lines, report, "--bits 64")
 }
+
+test "each request sees the hints that the lines above it left" with scenarios {
+  lines = """
+    library Ashford
+    library Brill
+    library Cray
+    library Dent
+    link Ashford, Brill
+    link Brill, Cray
+    link Cray, Dent
+    find Ashford: Emma
+    add Dent: Emma
+    find Ashford: Emma
+    add Cray: Emma
+    find Ashford: Emma
+    remove Cray: Emma
+    pause hints
+    remove Dent: Emma
+    add Brill: Kim
+    find Ashford: Emma
+    find Ashford: Kim
+    resume hints
+    find Ashford: Emma
+    add Dent: Dune
+    offline Cray
+    find Ashford: Dune
+    add Dent: Ulysses
+    find Ashford: Ulysses
+    online Cray
+    find Ashford: Ulysses
+    """
+  report = """
+    Ashford asks for "Emma"
+      Out of leads. 0 visits, 0 wasted.
+
+    Ashford asks for "Emma"
+      1  Ashford > Brill                hinted at 3 hops  not here
+      2  Ashford > Brill > Cray         hinted at 3 hops  not here
+      3  Ashford > Brill > Cray > Dent  hinted at 3 hops  has it
+      Found at Dent, 3 hops away. 3 visits, 0 wasted.
+
+    Ashford asks for "Emma"
+      1  Ashford > Brill         hinted at 2 hops  not here
+      2  Ashford > Brill > Cray  hinted at 2 hops  has it
+      Found at Cray, 2 hops away. 2 visits, 0 wasted.
+
+    Ashford asks for "Emma"
+      1  Ashford > Brill                hinted at 3 hops  not here  wasted
+      2  Ashford > Brill > Cray         hinted at 3 hops  not here  wasted
+      3  Ashford > Brill > Cray > Dent  hinted at 3 hops  not here  wasted
+      Out of leads. 3 visits, 3 wasted.
+
+    Ashford asks for "Kim"
+      Out of leads. 0 visits, 0 wasted.
+
+    Ashford asks for "Emma"
+      Out of leads. 0 visits, 0 wasted.
+
+    Ashford asks for "Dune"
+      1  Ashford > Brill         hinted at 3 hops  not here   wasted
+      2  Ashford > Brill > Cray  hinted at 3 hops  no answer  wasted
+      Out of leads. 2 visits, 2 wasted (1 unanswered).
+
+    Ashford asks for "Ulysses"
+      Out of leads. 0 visits, 0 wasted.
+
+    Ashford asks for "Ulysses"
+      1  Ashford > Brill                hinted at 3 hops  not here
+      2  Ashford > Brill > Cray         hinted at 3 hops  not here
+      3  Ashford > Brill > Cray > Dent  hinted at 3 hops  has it
+      Found at Dent, 3 hops away. 3 visits, 0 wasted.
+
+    9 requests: 3 found, 0 gave up, 6 out of leads.
+    13 visits, 5 wasted (1 unanswered).
+    Hints of 64 bits are 3.1% full at one hop, 2.3% at two and 1.6% at three.
+
+    """
+  expect_report(lines, report, "--bits 64")
+}

@@ -41,6 +41,35 @@ awk 'BEGIN {
 }' | (ulimit -t 15; "$PROGRAM") > out
 grep -qxF '600 requests: 600 found, 0 gave up, 0 out of leads.' out
 
+# Prints a ring of $1 libraries, each linked to the next three, that take turns to add $2 titles.
+# Every tenth is asked for at once, by the library that's $3 places on.
+growing_ring() {
+  awk -v n="$1" -v titles="$2" -v away="$3" 'BEGIN {
+    for (i = 0; i < n; i++) print "library L" i
+    for (i = 0; i < n; i++) for (d = 1; d <= 3; d++) print "link L" i ", L" (i + d) % n
+    for (j = 0; j < titles; j++) {
+      print "add L" (j * 7919) % n ": Book " j
+      if (j % 10 == 9) print "find L" (j * 7919 + away) % n ": Book " j
+    }
+  }'
+}
+
+# Catalogs grow while readers ask: in a small ring with large filters, in a large ring, and among
+# 100 libraries that are all neighbors. Each takes minutes if every request waits for all hints.
+growing_ring 40 120000 1 | (ulimit -t 15; "$PROGRAM" --bits 262144) > out
+grep -qxF '12,000 requests: 12,000 found, 0 gave up, 0 out of leads.' out
+
+growing_ring 10000 1000000 1 | (ulimit -t 40; "$PROGRAM") > out
+grep -qxF '100,000 requests: 100,000 found, 0 gave up, 0 out of leads.' out
+
+awk 'BEGIN {
+  n = 100
+  for (i = 0; i < n; i++) print "library L" i
+  for (i = 0; i < n; i++) for (j = 0; j < i; j++) print "link L" i ", L" j
+  for (j = 0; j < 2000; j++) print "add L" j % n ": Book " j "\nfind L" (j + 1) % n ": Book " j
+}' | (ulimit -t 15; "$PROGRAM") > out
+grep -qxF '2,000 requests: 2,000 found, 0 gave up, 0 out of leads.' out
+
 # The county library gets a second copy of each of its 100,000 titles, just before a branch borrows
 # it. That takes about one of the 15 seconds that it's allowed.
 awk 'BEGIN {
