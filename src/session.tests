@@ -588,3 +588,51 @@ test "a library has no hints to work out again unless its filter or its links ha
     }
   }
 }
+
+fn Model.libraries_within(self, hops: Int, home: Text) -> Set<Text> {
+  var near = Set.of([home])
+  for _ in 0..hops {
+    near.extend(@heard.keys().filter(link => near.has(link.0)).map(link => link.1))
+  }
+
+  near
+}
+
+// How far off the request that printed these lines had to look.
+fn hops_searched(lines: [Text]) -> Int {
+  if not lines.any(line => line.starts_with("Found at") or line.starts_with("Borrowed from")) {
+    return 3
+  }
+
+  [3, 2].first_where(hops => lines.any(line => line.contains("hinted at {hops}"))) else 1
+}
+
+// This is what keeps a script's time in proportion to its length, in whatever order its lines are.
+test "no line but a pause makes work for a library that's further off than it has to look" (
+  small: SmallShape,
+  seed: u32,
+) {
+  shape = Shape { bits: small.bits, hashes: small.hashes }
+  var session = Session(Network(shape, 0, seed), 5), model = Model { shape, budget: 5 }
+  for statement in draw_either_script(seed, has_loans: each(false, true)) {
+    before = copy session.network.libraries
+    printed = model.lines.size
+    session.run_line(line_of(statement))
+    model.run(statement)
+
+    near: Set<Text> = match statement {
+      :pause_hints => continue
+      :find(home, _) | :borrow(home, _) =>
+        model.libraries_within(hops_searched(model.lines[printed..]), home)
+      :link(first, second) => Set.of([first, second])
+
+      // Its neighbors keep the hints that they have from it, so they have to catch up first.
+      :offline(name) => model.libraries_within(4, name)
+      else => Set()
+    }
+
+    for name, was in before {
+      expect near.has(name) or session.network.libraries[name].neighbors == was.neighbors
+    }
+  }
+}
