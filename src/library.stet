@@ -5,7 +5,7 @@ part lending, reach
 import ./bloom { Shape, Title }
 import ./catalog { Catalog, Copies, no_hint_is_erased }
 import ./chart { Route, points_to, route_is_a_lead }
-import ./hints { max_hops }
+import ./hints { Hops, max_hops }
 import ./neighbors { Edition, Name, Neighbors }
 import ./queues { Queues }
 import ./search { Answer, Search }
@@ -17,8 +17,8 @@ pub const tries_per_visit = 3
 pub type SearchId = distinct Int
 
 pub type Message =
-  | hints(Edition)
-  | got_hints(version: Int)
+  | hints(Hops, Edition)
+  | got_hints(Hops, version: Int)
   | question(SearchId, Title)
   | answer(SearchId, Answer)
 
@@ -37,13 +37,16 @@ type Errand { search: Search, tries: Int = 0 }
 pub type Library {
   pub readonly catalog: Catalog,
   pub readonly neighbors: Neighbors = Neighbors(),
-  pub readonly needs_revision: Bool = false,
+  // For each layer of its hints, whether what that's made from has changed since it was revised.
+  pub readonly unrevised: [Bool; max_hops] = [false; max_hops],
   pub readonly loans: Loans = Loans {},
   errands: Map<SearchId, Errand> = Map(),
   searches_begun: Int = 0,
 }
   // No change to the catalog or to what was heard can go by without a revision.
-  claim @needs_revision or @neighbors.is_revised(@catalog.filter.bits)
+  claim every hops: Hops {
+    @unrevised[hops - 1] or @neighbors.is_revised(hops, @catalog.filter.bits)
+  }
   // An id is never used again, so a late answer can't be taken for another search's.
   claim every id, _ in @errands { Int(id) < @searches_begun }
   // Hints and searches never change the catalog.
@@ -86,13 +89,15 @@ pub fn Library.new(name: Str, shape: Shape) -> Library { Library { catalog: Cata
 
 pub fn Library.name(self) -> Str { @catalog.owner }
 
+pub fn Library.needs_revision(self, hops: Hops) -> Bool { @unrevised[hops - 1] }
+
 // A search that began here and hasn't been collected.
 pub spec fn Library.search(self, id: SearchId) -> Search? { @errands.get(id)?.search }
 
 pub fn Library.add_neighbor(edit self, name: Str) {
   if @neighbors.by_name.has(name) { return }
   @neighbors.add(name)
-  @needs_revision = true
+  @unrevised = [true; max_hops]
 }
 
 pub fn Library.add_title(edit self, title: Title) {
@@ -100,7 +105,7 @@ pub fn Library.add_title(edit self, title: Title) {
     @catalog.titles.has(other) == (other == title or (old @catalog).titles.has(other))
   }
 
-  if @catalog.add(title) { @needs_revision = true }
+  if @catalog.add(title) { @unrevised[0] = true }
 }
 
 // Returns the waiting rooms that it then lends to.
@@ -108,7 +113,7 @@ pub fn Library.set_copies(edit self, title: Title, copies: Copies) -> List<Name>
   claim @catalog.copies(title) == copies and @has_served(result, title, old @loans, returned: 0)
   claim identical(@loans.borrowed, old @loans.borrowed)
 
-  if @catalog.set_copies(title, copies) { @needs_revision = true }
+  if @catalog.set_copies(title, copies) { @unrevised[0] = true }
   @loans.serve_waiting(title, copies)
 }
 
@@ -124,47 +129,54 @@ pub fn Library.remove_title(edit self, title: Title) -> List<Name>? {
   claim @loans.copies_out(title) == (old @loans).copies_out(title)
   claim @loans.is_same_except(title, old @loans) and identical(@loans.borrowed, old @loans.borrowed)
 
-  if try @catalog.remove(title) { @needs_revision = true }
+  if try @catalog.remove(title) { @unrevised[0] = true }
   @loans.waiting.pop_all(title)
 }
 
-// Whether an envelope takes a neighbor the latest edition of its hints.
-spec fn Library.is_hints_to(self, name: Name, envelope: Envelope) -> Bool {
+// Whether an envelope takes a neighbor the latest edition of one layer of its hints.
+spec fn Library.is_hints_to(self, name: Name, hops: Hops, envelope: Envelope) -> Bool {
   envelope.stops.size == 2
     and envelope.stops[0] == @catalog.owner
     and envelope.stops[1] == name
     and @neighbors.by_name.get(name) is some(neighbor)
-    and envelope.message is :hints(edition)
-    and identical(edition, neighbor.told)
+    and envelope.message is :hints(sent, edition)
+    and sent == hops
+    and identical(edition, neighbor.layer(hops).told)
 }
 
-// Sends the latest hints to each neighbor that hasn't acknowledged them.
-pub fn Library.share_hints(edit self) -> List<Envelope> {
-  claim identical(@catalog, old @catalog) and @neighbors.is_revised(@catalog.filter.bits)
-  claim not @needs_revision
+// Sends a neighbor the latest edition of one layer, unless it has acknowledged that.
+pub fn Library.share_hints(edit self, neighbor: Name, hops: Hops) -> Envelope? {
+  require @neighbors.by_name.has(neighbor)
+  claim identical(@catalog, old @catalog) and @neighbors.is_revised(hops, @catalog.filter.bits)
+  claim every layer: Hops {
+    @needs_revision(layer) == (layer != hops and (old self).needs_revision(layer))
+  }
+
+  claim if not (old self).needs_revision(hops) { identical(self, old self) }
   claim every name: Name {
     if (old @neighbors).by_name.get(name) is some(was) {
-      @neighbors.by_name.get(name) is some(now) and now.is_revision_of(was)
+      @neighbors.by_name.get(name) is some(now) and now.is_revision_of(was, hops)
     } else {
       not @neighbors.by_name.has(name)
     }
   }
 
-  claim every envelope in result { @is_hints_to(envelope.recipient(), envelope) }
-  claim every name, neighbor in @neighbors.by_name {
-    neighbor.is_up_to_date() or any envelope in result { @is_hints_to(name, envelope) }
+  claim if result is some(envelope) {
+    @is_hints_to(neighbor, hops, envelope)
+  } else {
+    @neighbors.by_name[neighbor].layer(hops).is_up_to_date()
   }
 
   // Whatever was removed before, the hints that are sent match every title that's still held.
-  claim every envelope in result {
-    envelope.message is :hints(edition) and every title, _ in @catalog.titles {
-      bloom.matches(edition.hints.one_hop, @catalog.shape.pattern(title))
+  claim if hops == 1 and result is some(envelope) {
+    envelope.message is :hints(_, edition) and every title, _ in @catalog.titles {
+      bloom.matches(edition.filter, @catalog.shape.pattern(title))
     }
   }
 
-  if @needs_revision {
-    @neighbors.revise(@catalog.filter.bits)
-    @needs_revision = false
+  if @needs_revision(hops) {
+    @neighbors.revise(hops, @catalog.filter.bits)
+    @unrevised[hops - 1] = false
   }
 
   prove every title, _ in @catalog.titles {
@@ -173,10 +185,9 @@ pub fn Library.share_hints(edit self) -> List<Envelope> {
     no_hint_is_erased(@catalog, title)
   }
 
-  @neighbors.by_name.filter_map((name, neighbor) => {
-    if neighbor.is_up_to_date() { return none }
-    Envelope { stops: [@name(), name], message: :hints(neighbor.told) }
-  })
+  layer = @neighbors.by_name[neighbor].layer(hops)
+  if layer.is_up_to_date() { return none }
+  Envelope { stops: [@name(), neighbor], message: :hints(hops, layer.told) }
 }
 
 // Handles an envelope, and returns the one that it leads to, if any.
@@ -203,12 +214,16 @@ pub fn Library.receive(edit self, take envelope: Envelope) -> Envelope? {
   }
 
   // Hints are kept unless the ones here are as new.
-  claim if (old envelope).is_at_end() and (old envelope).message is :hints(edition) {
+  claim if (old envelope).is_at_end() and (old envelope).message is :hints(hops, edition) {
     (old @neighbors).by_name.get((old envelope).stops[0]) is some(was)
       and @neighbors.by_name.get((old envelope).stops[0]) is some(now)
       and identical(
-        now.heard,
-        if edition.version > was.heard.version { edition } else { was.heard },
+        now.layer(hops).heard,
+        if edition.version > was.layer(hops).heard.version {
+          edition
+        } else {
+          was.layer(hops).heard
+        },
       )
   }
 
@@ -238,14 +253,15 @@ pub fn Library.receive(edit self, take envelope: Envelope) -> Envelope? {
 
   author = stops[0]
   match message {
-    :hints(edition) => {
-      if @neighbors.hear(author, edition) { @needs_revision = true }
+    :hints(hops, edition) => {
+      // What's heard goes into the next layer out, if there is one.
+      if @neighbors.hear(author, hops, edition) and hops < max_hops { @unrevised[hops] = true }
 
       // A repeat is acknowledged too, since the first acknowledgment may have been lost.
-      Envelope { stops: stops.reversed(), message: :got_hints(edition.version) }
+      Envelope { stops: stops.reversed(), message: :got_hints(hops, edition.version) }
     }
-    :got_hints(version) => {
-      @neighbors.acknowledge(author, version)
+    :got_hints(hops, version) => {
+      @neighbors.acknowledge(author, hops, version)
       none
     }
     :question(id, title) => {

@@ -10,15 +10,15 @@ fn sent(envelope: Envelope?) -> Envelope { envelope else panic("nothing was sent
 fn two_libraries() -> (Library, Library) {
   var ashford = library_beside("Ashford", "Brill"), brill = library_beside("Brill", "Ashford")
   brill.add_title(Title("Emma"))
-  _ = ashford.receive(brill.share_hints()[0])
+  _ = ashford.receive(sent(brill.share_hints("Ashford", 1)))
   (ashford, brill)
 }
 
 test "hints are sent until they're acknowledged" {
   var (ashford, brill) = two_libraries()
-  acknowledgment = sent(ashford.receive(brill.share_hints()[0]))
+  acknowledgment = sent(ashford.receive(sent(brill.share_hints("Ashford", 1))))
   expect brill.receive(acknowledgment) is none
-  expect brill.share_hints().is_empty()
+  expect brill.share_hints("Ashford", each(1, 2, 3)) is none
 }
 
 test "the holder answers from its catalog as it is when the question arrives" {
@@ -45,7 +45,7 @@ test "each visit gets all its tries" {
   var cray = library_beside("Cray", "Ashford")
   cray.add_title(Title("Emma"))
   ashford.add_neighbor("Cray")
-  _ = ashford.receive(cray.share_hints()[0])
+  _ = ashford.receive(sent(cray.share_hints("Ashford", 1)))
 
   (id, _) = ashford.begin_search(Title("Emma"), 5)
   for name in ["Brill", "Brill", "Cray", "Cray", "Cray"] {

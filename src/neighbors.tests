@@ -1,5 +1,5 @@
 fn edition_with(version: Int, bit: Size) -> Edition {
-  Edition { version, hints: Frozen.of(Hints { one_hop: BitSet.of([bit]) }) }
+  Edition { version, filter: Frozen.of(BitSet.of([bit])) }
 }
 
 fn two_neighbors() -> Neighbors {
@@ -9,32 +9,50 @@ fn two_neighbors() -> Neighbors {
   both
 }
 
+// Revises every layer, and returns the bits in each for one neighbor.
+fn Neighbors.bits_for(edit self, name: Str, catalog_filter: BitSet) -> List<List<Size>> {
+  for hops in 1..=max_hops { @revise(hops, catalog_filter) }
+  @by_name[name].layers.map(layer => layer.told.filter.list())
+}
+
 test "a neighbor's hints go to the others, and not back to it" {
   var both = two_neighbors()
-  expect both.hear("Brill", edition_with(1, 7))
-  both.revise(BitSet.of([2]))
+  expect both.hear("Brill", 1, edition_with(1, 7))
   expect both.leads([7]) == [Lead { neighbor: "Brill", hops: 1 }]
-  expect both.by_name["Cray"].told.hints.nearest([7]) == 2
-  expect both.by_name["Brill"].told.hints.nearest([7]) is none
-  expect both.by_name["Brill"].told.hints.nearest([2]) == 1
+  expect both.bits_for("Cray", BitSet.of([2])) == [[2], [7], []]
+  expect both.bits_for("Brill", BitSet.of([2])) == [[2], [], []]
+}
+
+test "a hint gets one hop further each time it's passed on, and ends at three" {
+  for hops in 1..=max_hops {
+    var both = two_neighbors()
+    expect both.hear("Brill", hops, Edition { version: 1, filter: Frozen.of(BitSet.of([4, 70])) })
+    expect both.leads([4, 70]) == [Lead { neighbor: "Brill", hops }]
+    expect both.leads([4, 5]).is_empty()
+    for index, bits in both.bits_for("Cray", BitSet.new()) {
+      expect if index == hops { bits == [4, 70] } else { bits.is_empty() }
+    }
+  }
 }
 
 test "a late or repeated edition doesn't replace a newer one" {
   var both = two_neighbors()
-  expect both.hear("Brill", edition_with(2, 7))
-  expect not both.hear("Brill", edition_with(each(1, 2), 8))
+  expect both.hear("Brill", 1, edition_with(2, 7))
+  expect not both.hear("Brill", 1, edition_with(each(1, 2), 8))
   expect both.leads([8]).is_empty() and both.leads([7]).size == 1
 }
 
 test "a neighbor is owed an edition until it acknowledges the latest" {
   var both = two_neighbors()
-  both.revise(BitSet.of([1]))
-  both.revise(BitSet.of([2]))
-  both.acknowledge("Brill", 1)
-  expect not both.by_name["Brill"].is_up_to_date()
+  both.revise(1, BitSet.of([1]))
+  both.revise(1, BitSet.of([2]))
+  both.acknowledge("Brill", 1, 1)
+  both.acknowledge("Brill", 2, 2)
+  expect not both.by_name["Brill"].layer(1).is_up_to_date()
 
-  both.acknowledge("Brill", 2)
-  both.acknowledge("Brill", 1)
-  both.revise(BitSet.of([2]))
-  expect both.by_name["Brill"].is_up_to_date() and not both.by_name["Cray"].is_up_to_date()
+  both.acknowledge("Brill", 1, 2)
+  both.acknowledge("Brill", 1, 1)
+  both.revise(1, BitSet.of([2]))
+  expect both.by_name["Brill"].layer(1).is_up_to_date()
+  expect not both.by_name["Cray"].layer(1).is_up_to_date()
 }

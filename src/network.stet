@@ -4,8 +4,9 @@
 import random
 import ./bloom { Shape, Title }
 import ./catalog { Confirmation, Copies }
+import ./hints { Hops, max_hops }
 import ./library { Envelope, Library, Objection, SearchId }
-import ./neighbors { Name, Neighbor }
+import ./neighbors { Layer, Name }
 import ./search { Search }
 
 // If every message were lost, an exchange of hints would never end.
@@ -35,9 +36,9 @@ pub type Network {
   }
   // Links go both ways. A library has only heard editions that it was told, and has only
   // acknowledged those that it heard.
-  claim every giver: Name, hearer: Name {
-    if side(@libraries, giver, hearer) is some(giving) {
-      side(@libraries, hearer, giver) is some(hearing)
+  claim every giver: Name, hearer: Name, hops: Hops {
+    if side(@libraries, giver, hearer, hops) is some(giving) {
+      side(@libraries, hearer, giver, hops) is some(hearing)
         and hearing.heard.is_up_to(giving.told)
         and giving.acknowledged <= hearing.heard.version
     }
@@ -45,10 +46,12 @@ pub type Network {
   claim every envelope in @in_flight { is_genuine(envelope, @libraries) }
   // A library that's online and isn't stirred owes nothing to a neighbor that's online.
   claim every name, library in @libraries {
-    @stirred.has(name) or @offline.has(name) or not library.needs_revision
+    @stirred.has(name)
+      or @offline.has(name)
+      or every hops: Hops { not library.needs_revision(hops) }
   }
-  claim every giver: Name, hearer: Name {
-    if side(@libraries, giver, hearer) is some(giving) {
+  claim every giver: Name, hearer: Name, hops: Hops {
+    if side(@libraries, giver, hearer, hops) is some(giving) {
       @stirred.has(giver)
         or @offline.has(giver)
         or @offline.has(hearer)
@@ -68,9 +71,9 @@ spec fn copies_borrowed(libraries: Map<Name, Library>, lender: Name, title: Titl
   libraries.values().sum(room => room.loans.borrowed.names(title).count_of(lender))
 }
 
-// What one library knows of its link to another.
-spec fn side(libraries: Map<Name, Library>, name: Name, other: Name) -> Neighbor? {
-  (try libraries.get(name)).neighbors.by_name.get(other)
+// What one library knows of one layer of its link to another.
+spec fn side(libraries: Map<Name, Library>, name: Name, other: Name, hops: Hops) -> Layer? {
+  (try (try libraries.get(name)).neighbors.by_name.get(other)).layer(hops)
 }
 
 // Whether every library is still there, with its catalog, its loans and its links.
@@ -87,11 +90,11 @@ spec fn has_same_layout(now: Map<Name, Library>, before: Map<Name, Library>) -> 
 // heard. That stays true however late they arrive.
 spec fn is_genuine(envelope: Envelope, libraries: Map<Name, Library>) -> Bool {
   match envelope.message {
-    :hints(edition) => envelope.stops.size == 2
-      and side(libraries, envelope.stops[0], envelope.stops[1]) is some(giving)
+    :hints(hops, edition) => envelope.stops.size == 2
+      and side(libraries, envelope.stops[0], envelope.stops[1], hops) is some(giving)
       and edition.is_up_to(giving.told)
-    :got_hints(version) => envelope.stops.size == 2
-      and side(libraries, envelope.stops[0], envelope.stops[1]) is some(hearing)
+    :got_hints(hops, version) => envelope.stops.size == 2
+      and side(libraries, envelope.stops[0], envelope.stops[1], hops) is some(hearing)
       and version <= hearing.heard.version
     :question(_, _) | :answer(_, _) => true
   }
@@ -132,7 +135,7 @@ spec fn is_truthful(
       and asker == id
       and (if answer is :held(confirmation) { is_free(confirmation, libraries) })
       and if answer is :on_loan(_) { is_on_loan(envelope.stops[0], title, libraries) }
-    :hints(_) | :got_hints(_) => true
+    :hints(_, _) | :got_hints(_, _) => true
   }
 }
 
@@ -183,7 +186,7 @@ pub fn Network.link(edit self, first: Name, second: Name) {
 
 pub fn Network.add_title(edit self, name: Name, title: Title) {
   @libraries[name].add_title(title)
-  if @libraries[name].needs_revision { @stirred.add(name) }
+  if @libraries[name].needs_revision(1) { @stirred.add(name) }
 }
 
 // Returns the waiting rooms that the library then lends to.
@@ -191,7 +194,7 @@ pub fn Network.set_copies(edit self, name: Name, title: Title, copies: Copies) -
   claim @libraries[name].has_served(result, title, (old @libraries)[name].loans, returned: 0)
 
   served = @libraries[name].set_copies(title, copies)
-  if @libraries[name].needs_revision { @stirred.add(name) }
+  if @libraries[name].needs_revision(1) { @stirred.add(name) }
   deliver_copies(edit @libraries, name, title, served)
   served
 }
@@ -199,7 +202,7 @@ pub fn Network.set_copies(edit self, name: Name, title: Title, copies: Copies) -
 // Returns the rooms whose waits are canceled, or none if the library doesn't hold the title.
 pub fn Network.remove_title(edit self, name: Name, title: Title) -> List<Name>? {
   canceled = @libraries[name].remove_title(title)
-  if @libraries[name].needs_revision { @stirred.add(name) }
+  if @libraries[name].needs_revision(1) { @stirred.add(name) }
   canceled
 }
 
@@ -221,7 +224,8 @@ pub fn Network.exchange_hints(edit self) {
     every other, _ in library.neighbors.by_name {
       @offline.has(name)
         or @offline.has(other)
-        or (@libraries.get(other) is some(giver) and library.is_current_with(giver))
+        or (@libraries.get(other) is some(giver)
+          and every hops: Hops { library.is_current_with(giver, hops) })
     }
   }
 
@@ -447,7 +451,7 @@ spec fn has_same_shelves(now: Map<Name, Library>, before: Map<Name, Library>) ->
       now.get(name) is some(library)
         and identical(library.catalog, was.catalog)
         and identical(library.neighbors, was.neighbors)
-        and library.needs_revision == was.needs_revision
+        and library.unrevised == was.unrevised
         and identical(library.loans.out, was.loans.out)
         and identical(library.loans.waiting, was.loans.waiting)
     } else {
@@ -492,7 +496,12 @@ fn Network.share_hints(edit self, name: Str) {
     return
   }
 
-  envelopes = @libraries[name].share_hints()
+  var envelopes = List<Envelope>()
+  for neighbor in @libraries[name].neighbors.by_name.keys() {
+    for hops in 1..=max_hops {
+      if @libraries[name].share_hints(neighbor, hops) is some(envelope) { envelopes.push(envelope) }
+    }
+  }
 
   // An offline neighbor can't acknowledge, so it mustn't keep the exchange going.
   if envelopes.all(envelope => @offline.has(envelope.recipient())) {
@@ -516,7 +525,7 @@ fn Network.send(edit self, take outgoing: Envelope?) {
   }
 
   draw = match envelope.message {
-    :hints(_) | :got_hints(_) => @rng.below(100)
+    :hints(_, _) | :got_hints(_, _) => @rng.below(100)
     :question(_, _) | :answer(_, _) => @search_rng.below(100)
   }
 
@@ -537,7 +546,7 @@ fn Network.deliver_one(edit self) {
   envelope = @in_flight.swap_remove(@rng.below(@in_flight.size))
   recipient: Name = envelope.recipient()
   if not @is_online(recipient) { return }
-  if envelope.message is :hints(_) { @stirred.add(recipient) }
+  if envelope.message is :hints(_, _) { @stirred.add(recipient) }
   spec arrived = envelope
   spec before = old self
   reply = @libraries[recipient].receive(envelope)

@@ -101,7 +101,7 @@ test "each hop loses the given percentage of messages" {
 // The tests of exchanges would show little if hints always arrived, and in order.
 test "hints and acknowledgments are lost too" {
   var network = network_of("AB", 50)
-  message: Message = if each(true, false) { :hints(Edition {}) } else { :got_hints(0) }
+  message: Message = if each(true, false) { :hints(1, Edition {}) } else { :got_hints(1, 0) }
   for _ in 0..1000 { network.send(Envelope { stops: ["A", "B"], message }) }
   expect 437 <= network.in_flight.size <= 563
 }
@@ -296,11 +296,11 @@ test "searches, changes and hints all at once, with late, repeated and lost mess
   for name in county.closed { network.bring_online(name) }
   network.exchange_hints()
   for (name, neighbor) in county.links {
-    heard = network.libraries[name].neighbors.by_name[neighbor].heard
+    link = network.libraries[name].neighbors.by_name[neighbor]
     for hops in 1..=3 {
       patterns = county.books_along(name, neighbor, hops)
         .flat_map(book => network.shape.pattern(Title(book)))
-      expect heard.hints.layer(hops).list() == Set.of(patterns).keys().sorted()
+      expect link.layer(hops).heard.filter.list() == Set.of(patterns).keys().sorted()
     }
   }
 }

@@ -3,21 +3,22 @@
 // claims, and that the search's questions were answered. Carrying those is only tested.
 part of library
 
-// Whether a library has heard just what `giver` would now tell it, as after an exchange.
-pub spec fn Library.is_current_with(self, giver: Library) -> Bool {
-  not giver.needs_revision
+// Whether a library has heard just what `giver` would now tell it in one layer of its hints.
+pub spec fn Library.is_current_with(self, giver: Library, hops: Hops) -> Bool {
+  not giver.needs_revision(hops)
     and @catalog.shape == giver.catalog.shape
     and @neighbors.by_name.get(giver.catalog.owner) is some(hearing)
     and giver.neighbors.by_name.get(@catalog.owner) is some(telling)
-    and identical(hearing.heard, telling.told)
+    and identical(hearing.layer(hops).heard, telling.layer(hops).told)
 }
 
-// Whether each library on a way is current with the next, and the last of them holds the title. The
-// way is one to three hops long, and never turns straight back.
+// Whether the last library on a way holds the title, and each before it is current with the next,
+// in the layer for its distance from the last. The way is one to three hops long, and never turns
+// straight back.
 pub spec fn is_way_to_copy(way: [Library], title: Title) -> Bool {
   1 <= way.size - 1 <= max_hops
     and way[way.size - 1].catalog.titles.has(title)
-    and (every hop in 1..way.size { way[hop - 1].is_current_with(way[hop]) })
+    and (every hop in 1..way.size { way[hop - 1].is_current_with(way[hop], way.size - hop) })
     and every hop in 2..way.size { way[hop - 2].catalog.owner != way[hop].catalog.owner }
 }
 

@@ -216,7 +216,7 @@ fn percent_full(network: Network, hops: Hops) -> Text {
   var set = 0, total = 0
   for _, library in network.libraries {
     for _, neighbor in library.neighbors.by_name {
-      set += neighbor.heard.hints.layer(hops).count()
+      set += neighbor.layer(hops).heard.filter.count()
       total += network.shape.bits
     }
   }

@@ -583,7 +583,7 @@ test "a library has no hints to work out again unless its filter or its links ha
       now = session.network.libraries[name]
       if now.catalog.filter.bits == was.catalog.filter.bits
           and now.neighbors.by_name.size == was.neighbors.by_name.size {
-        expect now.needs_revision == was.needs_revision
+        expect now.unrevised == was.unrevised
       }
     }
   }
