@@ -1,6 +1,8 @@
 // A simulated network of libraries. It carries envelopes between neighbors in a random order, loses
-// some, and drops those for a library that's offline. Books go by van, which reaches any library,
-// and never loses or repeats a delivery.
+// some, and drops those to or from a library that's offline. Books go by van, which reaches any
+// library, and never loses or repeats a delivery.
+part exchange
+
 import random
 import ./bloom { Shape, Title }
 import ./catalog { Confirmation, Copies }
@@ -22,8 +24,7 @@ pub type Network {
   pub readonly shape: Shape,
   pub readonly libraries: Map<Name, Library> = Map(),
   offline: Set<Name> = Set(),
-  // The libraries that may have hints to share, so that a round needn't wake all of them.
-  stirred: Set<Name> = Set(),
+  behind: Behind = Map(),
   in_flight: List<Envelope> = [],
   loss: LossPercent,
   rng: random.Rng,
@@ -44,20 +45,15 @@ pub type Network {
     }
   }
   claim every envelope in @in_flight { is_genuine(envelope, @libraries) }
-  // A library that's online and isn't stirred owes nothing to a neighbor that's online.
-  claim every name, library in @libraries {
-    @stirred.has(name)
-      or @offline.has(name)
-      or every hops: Hops { not library.needs_revision(hops) }
-  }
+  // In each layer that it isn't behind in, an online library has all that its online neighbors owe.
   claim every giver: Name, hearer: Name, hops: Hops {
-    if side(@libraries, giver, hearer, hops) is some(giving) {
-      @stirred.has(giver)
-        or @offline.has(giver)
-        or @offline.has(hearer)
-        or giving.acknowledged >= giving.told.version
-    }
+    side(@libraries, giver, hearer, hops) is none
+      or @offline.has(giver)
+      or @offline.has(hearer)
+      or depth(@behind, hearer) < hops
+      or is_settled(@behind, @libraries, giver, hearer, hops)
   }
+  claim every name, _ in @behind { @libraries.has(name) }
   // The copies that a library has out are just those that reading rooms have from it.
   claim every lender: Name, title: Title {
     copies_out(@libraries, lender, title) == copies_borrowed(@libraries, lender, title)
@@ -179,30 +175,38 @@ pub fn Network.link(edit self, first: Name, second: Name) {
   require first != second
 
   if @libraries[first].neighbors.by_name.has(second) { return }
-  @stirred.extend([first, second])
+  first_had_news = @libraries[first].needs_revision(1)
+  second_had_news = @libraries[second].needs_revision(1)
   @libraries[first].add_neighbor(second)
   @libraries[second].add_neighbor(first)
+  note_news(edit @behind, @libraries, first, first_had_news)
+  note_news(edit @behind, @libraries, second, second_had_news)
+  fall_behind(edit @behind, @libraries, first, 0)
+  fall_behind(edit @behind, @libraries, second, 0)
 }
 
 pub fn Network.add_title(edit self, name: Name, title: Title) {
+  had_news = @libraries[name].needs_revision(1)
   @libraries[name].add_title(title)
-  if @libraries[name].needs_revision(1) { @stirred.add(name) }
+  note_news(edit @behind, @libraries, name, had_news)
 }
 
 // Returns the waiting rooms that the library then lends to.
 pub fn Network.set_copies(edit self, name: Name, title: Title, copies: Copies) -> List<Name> {
   claim @libraries[name].has_served(result, title, (old @libraries)[name].loans, returned: 0)
 
+  had_news = @libraries[name].needs_revision(1)
   served = @libraries[name].set_copies(title, copies)
-  if @libraries[name].needs_revision(1) { @stirred.add(name) }
+  note_news(edit @behind, @libraries, name, had_news)
   deliver_copies(edit @libraries, name, title, served)
   served
 }
 
 // Returns the rooms whose waits are canceled, or none if the library doesn't hold the title.
 pub fn Network.remove_title(edit self, name: Name, title: Title) -> List<Name>? {
+  had_news = @libraries[name].needs_revision(1)
   canceled = @libraries[name].remove_title(title)
-  if @libraries[name].needs_revision(1) { @stirred.add(name) }
+  note_news(edit @behind, @libraries, name, had_news)
   canceled
 }
 
@@ -212,37 +216,13 @@ pub fn Network.is_online(self, name: Str) -> Bool { not @offline.has(name) }
 pub fn Network.take_offline(edit self, name: Name) { @offline.add(name) }
 
 pub fn Network.bring_online(edit self, name: Name) {
-  if not @offline.swap_remove(name) { return }
-  @stirred.add(name)
-  @stirred.extend(@libraries[name].neighbors.by_name.keys())
-}
-
-// Lets the online libraries share hints in rounds, until none owes any to another.
-pub fn Network.exchange_hints(edit self) {
-  // However messages were lost or overtaken, no online library is left with old hints from another.
-  claim every name, library in @libraries {
-    every other, _ in library.neighbors.by_name {
-      @offline.has(name)
-        or @offline.has(other)
-        or (@libraries.get(other) is some(giver)
-          and every hops: Hops { library.is_current_with(giver, hops) })
-    }
+  if @is_online(name) { return }
+  if not @has_missed_nothing(name) {
+    leave_neighbors_behind(edit @behind, @libraries, name, 0)
+    fall_behind(edit @behind, @libraries, name, 0)
   }
 
-  // It can't get there by closing a library, cutting a link or changing a catalog.
-  claim identical(@offline, old @offline) and has_same_layout(@libraries, old @libraries)
-
-  while not @stirred.is_empty() or not @in_flight.is_empty() {
-    invariant has_same_layout(@libraries, old @libraries)
-
-    for name in @stirred.keys() {
-      invariant has_same_layout(@libraries, old @libraries)
-
-      @share_hints(name)
-    }
-
-    @deliver_all()
-  }
+  @offline.swap_remove(name)
 }
 
 // Runs a search to its end. Its wait for an answer runs out once nothing is left in flight.
@@ -488,31 +468,6 @@ fn deliver_copies(edit libraries: Map<Name, Library>, lender: Name, title: Title
   }
 }
 
-fn Network.share_hints(edit self, name: Str) {
-  claim has_same_layout(@libraries, old @libraries)
-
-  if not @is_online(name) {
-    @stirred.swap_remove(name)
-    return
-  }
-
-  var envelopes = List<Envelope>()
-  for neighbor in @libraries[name].neighbors.by_name.keys() {
-    for hops in 1..=max_hops {
-      if @libraries[name].share_hints(neighbor, hops) is some(envelope) { envelopes.push(envelope) }
-    }
-  }
-
-  // An offline neighbor can't acknowledge, so it mustn't keep the exchange going.
-  if envelopes.all(envelope => @offline.has(envelope.recipient())) {
-    @stirred.swap_remove(name)
-  } else {
-    @stirred.add(name)
-  }
-
-  for envelope in take envelopes { @send(envelope) }
-}
-
 fn Network.send(edit self, take outgoing: Envelope?) {
   proved require if outgoing is some(envelope) { is_genuine(envelope, @libraries) }
   claim identical(@libraries, old @libraries)
@@ -545,8 +500,7 @@ fn Network.deliver_one(edit self) {
 
   envelope = @in_flight.swap_remove(@rng.below(@in_flight.size))
   recipient: Name = envelope.recipient()
-  if not @is_online(recipient) { return }
-  if envelope.message is :hints(_, _) { @stirred.add(recipient) }
+  if not @is_online(recipient) or not @is_online(envelope.sender()) { return }
   spec arrived = envelope
   spec before = old self
   reply = @libraries[recipient].receive(envelope)

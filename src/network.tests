@@ -252,6 +252,13 @@ fn Network.deliver_watched(
   @in_flight.append(later)
 }
 
+// Has a library send all that it owes, without waiting for any of it to arrive.
+fn Network.share_hints(edit self, name: Text) {
+  for neighbor in @libraries[name].neighbors.by_name.keys() {
+    for hops in 1..=max_hops { @send(@libraries[name].share_hints(neighbor, hops)) }
+  }
+}
+
 test "searches, changes and hints all at once, with late, repeated and lost messages" (
   bits: FewBits,
   seed: u32,
