@@ -95,6 +95,13 @@ pub fn Network.exchange_hints(edit self) {
   for name in @behind.keys() { @catch_up(name, max_hops) }
 }
 
+// Brings the hints that a library and its neighbors have from each other up to date.
+pub fn Network.exchange_hints_around(edit self, name: Name) {
+  if not @is_online(name) { return }
+  for neighbor in @online_neighbors(name) { @catch_up(neighbor, max_hops) }
+  @catch_up(name, max_hops)
+}
+
 // Brings a library's first `layers` layers up to date. Its neighbors make each from the one before,
 // so they catch up on that first.
 fn Network.catch_up(edit self, name: Name, layers: Depth) {

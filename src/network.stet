@@ -225,8 +225,55 @@ pub fn Network.bring_online(edit self, name: Name) {
   @offline.swap_remove(name)
 }
 
+// Runs a search, which goes as it would after a whole exchange of hints, unless those are paused.
+//
+// Most books are near, and a search reads no layer past the one that leads it to its book. So it's
+// tried with just the first layer up to date. If it has to look further, the try is forgotten, and
+// it runs again with one more layer, losing the same messages.
+pub fn Network.search(
+  edit self,
+  home: Name,
+  title: Title,
+  budget: Size,
+  are_hints_paused: Bool = false,
+) -> Search {
+  claim result.home == home and result.title == title and result.budget == budget
+  claim result.status is not :asking(_) and has_same_layout(@libraries, old @libraries)
+
+  // Nobody is sent to a library that has no free copy, or told to wait at one that has.
+  claim if result.status is :found(route, _) {
+    @libraries.get(route.library) is some(holder)
+      and holder.catalog.titles.has(title)
+      and holder.has_free_copy(title)
+  }
+
+  claim if result.first_on_loan is some(name) { is_on_loan(name, title, @libraries) }
+
+  // Old hints play no part in the search that counts.
+  claim are_hints_paused or has_looked_no_further(result, depth(@behind, home))
+
+  if are_hints_paused { return @run_search(home, title, budget) }
+
+  luck = copy @search_rng
+  var layers: Depth = 1
+  loop {
+    @catch_up(home, layers)
+    ended = @run_search(home, title, budget)
+    if has_looked_no_further(ended, depth(@behind, home)) { return ended }
+
+    @search_rng = luck
+    layers = depth(@behind, home) + 1
+  }
+}
+
+// Whether a search would have gone the same way whatever was hinted beyond `hops` hops.
+fn has_looked_no_further(ended: Search, hops: Depth) -> Bool {
+  hops == max_hops
+    or (ended.status is :found(_, _) and ended.trail.all(visit => visit.hinted <= hops))
+}
+
 // Runs a search to its end. Its wait for an answer runs out once nothing is left in flight.
-pub fn Network.search(edit self, home: Name, title: Title, budget: Size) -> Search {
+fn Network.run_search(edit self, home: Name, title: Title, budget: Size) -> Search {
   require @is_online(home), @in_flight.is_empty()
   claim result.home == home and result.title == title and result.budget == budget
   claim result.status is not :asking(_) and has_same_layout(@libraries, old @libraries)
@@ -309,7 +356,13 @@ spec fn has_booked(
 }
 
 // Makes just the search that `search` would, and then takes the copy that it found or joins a list.
-pub fn Network.borrow(edit self, home: Name, title: Title, budget: Size) -> (Search, Booking) {
+pub fn Network.borrow(
+  edit self,
+  home: Name,
+  title: Title,
+  budget: Size,
+  are_hints_paused: Bool = false,
+) -> (Search, Booking) {
   // The reader gets just what the search's outcome says.
   claim match result.1 {
     :lent(lender) => result.0.status is :found(route, _) and route.library == lender
@@ -322,7 +375,7 @@ pub fn Network.borrow(edit self, home: Name, title: Title, budget: Size) -> (Sea
   // No other copy is taken and no other list is joined, whichever visits went unanswered.
   claim has_booked(@libraries, old @libraries, home, title, result.1)
 
-  ended = @search(home, title, budget)
+  ended = @search(home, title, budget, are_hints_paused)
   booking = @send_for_copy(ended)
   (ended, booking)
 }

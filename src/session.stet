@@ -88,7 +88,7 @@ fn Session.run(edit self, statement: Statement) {
     }
     :offline(typed) => {
       name = @declared_name(typed)
-      @catch_up()
+      if not @are_hints_paused { @network.exchange_hints_around(name) }
       @network.take_offline(name)
     }
     :online(typed) => {
@@ -110,19 +110,21 @@ fn Session.request(edit self, purpose: Purpose, home: Name, title: Str) {
     return
   }
 
-  @catch_up()
   match purpose {
-    :find => @report.add_search(purpose, title, @network.search(home, Title(title), @budget))
+    :find => {
+      search = @network.search(home, Title(title), @budget, @are_hints_paused)
+      @report.add_search(purpose, title, search)
+    }
     :borrow => {
-      (search, booking) = @network.borrow(home, Title(title), @budget)
+      (search, booking) = @network.borrow(home, Title(title), @budget, @are_hints_paused)
       @report.add_search(purpose, title, search)
       @report.add_booking(booking)
     }
   }
 }
 
-// A script reads as if hints spread after every line. They're really exchanged only before a line
-// that reads them or stops them spreading, so that a long catalog costs one exchange.
+// A script reads as if hints spread after every line. They really wait for a line that reads them
+// or stops them spreading, and only a pause or the totals need all of them.
 fn Session.catch_up(edit self) {
   if not @are_hints_paused { @network.exchange_hints() }
 }
