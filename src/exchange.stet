@@ -15,10 +15,25 @@ type Behind = Map<Name, Depth>
 
 fn depth(behind: Behind, name: Name) -> Depth { behind.get(name) else max_hops }
 
+// Whether libraries have only fallen behind, and none is now more than a layer ahead of a neighbor
+// that has.
+spec fn has_fallen(now: Behind, before: Behind, libraries: Map<Name, Library>) -> Bool {
+  (every name: Name { depth(now, name) <= depth(before, name) })
+    and every giver: Name, hearer: Name {
+      if depth(now, giver) < depth(before, giver) and are_linked(libraries, giver, hearer) {
+        depth(now, hearer) <= depth(now, giver) + 1
+      }
+    }
+}
+
+spec fn are_linked(libraries: Map<Name, Library>, name: Name, other: Name) -> Bool {
+  libraries.get(name) is some(library) and library.neighbors.by_name.has(other)
+}
+
 // Marks a library as up to date in no more than `most` layers. What it passes on is a hop further
 // off, so its neighbors keep a layer more.
 fn fall_behind(edit behind: Behind, libraries: Map<Name, Library>, name: Name, most: Depth) {
-  decreases max_hops - most
+  claim depth(behind, name) <= most and has_fallen(behind, old behind, libraries)
 
   if depth(behind, name) <= most { return }
   behind[name] = most
@@ -33,7 +48,15 @@ fn leave_neighbors_behind(
   name: Name,
   most: Depth,
 ) {
+  claim every other: Name {
+    if are_linked(libraries, name, other) { depth(behind, other) <= most }
+  }
+
+  claim has_fallen(behind, old behind, libraries)
+
   for neighbor, _ in libraries[name].neighbors.by_name {
+    invariant has_fallen(behind, old behind, libraries)
+
     fall_behind(edit behind, libraries, neighbor, most)
   }
 }
@@ -63,42 +86,129 @@ fn is_settled(
 
 // Whether a library and its online neighbors have nothing to tell each other.
 fn Network.has_missed_nothing(self, name: Name) -> Bool {
-  for other in @online_neighbors(name) {
-    for hops in 1..=max_hops {
-      if not is_settled(@behind, @libraries, name, other, hops) { return false }
-      if not is_settled(@behind, @libraries, other, name, hops) { return false }
+  claim if result {
+    every other: Name, hops: Hops {
+      if are_linked(@libraries, name, other) and not @offline.has(other) {
+        is_settled(@behind, @libraries, name, other, hops)
+          and is_settled(@behind, @libraries, other, name, hops)
+      }
     }
+  }
+
+  @online_neighbors(name).all(other => @owes_nothing(name, other) and @owes_nothing(other, name))
+}
+
+fn Network.owes_nothing(self, giver: Name, hearer: Name) -> Bool {
+  claim if result {
+    every hops: Hops { is_settled(@behind, @libraries, giver, hearer, hops) }
+  }
+
+  for hops in 1..=max_hops {
+    if not is_settled(@behind, @libraries, giver, hearer, hops) { return false }
   }
 
   true
 }
 
 fn Network.online_neighbors(self, name: Name) -> List<Name> {
+  claim every other: Name {
+    result.has(other) == (are_linked(@libraries, name, other) and not @offline.has(other))
+  }
+
   @libraries[name].neighbors.by_name.keys().filter(neighbor => @is_online(neighbor))
+}
+
+// Whether the same libraries are online and linked as `before`, none is further behind, and every
+// layer that an online one had settled still is.
+spec fn Network.has_lost_no_ground(self, before: Network) -> Bool {
+  identical(@offline, before.offline)
+    and (every name: Name { depth(@behind, name) >= depth(before.behind, name) })
+    and (every name: Name, other: Name {
+      are_linked(@libraries, name, other) == are_linked(before.libraries, name, other)
+    })
+    and every giver: Name, hearer: Name, hops: Hops {
+      if not @offline.has(giver)
+          and is_settled(before.behind, before.libraries, giver, hearer, hops) {
+        is_settled(@behind, @libraries, giver, hearer, hops)
+      }
+    }
+}
+
+// Whether `hearer` has heard just what `giver` would now tell it in one layer.
+spec fn Network.is_current(self, hearer: Name, giver: Name, hops: Hops) -> Bool {
+  @libraries.get(hearer) is some(hearing)
+    and @libraries.get(giver) is some(giving)
+    and hearing.is_current_with(giving, hops)
+}
+
+spec fn Network.is_open_link(self, name: Name, other: Name) -> Bool {
+  are_linked(@libraries, name, other) and not @offline.has(name) and not @offline.has(other)
+}
+
+// A library that isn't behind in a layer has it current, made from layers that aren't behind
+// either.
+proof fn depth_is_true(network: Network, hearer: Name, giver: Name, hops: Hops) {
+  require network.is_open_link(hearer, giver), hops <= depth(network.behind, hearer)
+  claim network.is_current(hearer, giver, hops) and hops - 1 <= depth(network.behind, giver)
+
+  prove side(network.libraries, hearer, giver, hops) is not none
+  prove side(network.libraries, giver, hearer, hops) is not none
+}
+
+// So every open way from a library, as far as it's up to date, has the current hints that
+// `nearest_copy_is_not_missed` supposes.
+pub proof fn way_is_current(network: Network, way: [Name]) {
+  require way.size >= 2, way.size - 1 <= depth(network.behind, way[0])
+  require every hop in 1..way.size { network.is_open_link(way[hop - 1], way[hop]) }
+  decreases way.size
+  claim every hop in 1..way.size { network.is_current(way[hop - 1], way[hop], way.size - hop) }
+
+  depth_is_true(network, way[0], way[1], way.size - 1)
+  if way.size > 2 { way_is_current(network, way[1..]) }
 }
 
 // Brings every library's hints up to date.
 pub fn Network.exchange_hints(edit self) {
   // However messages were lost or overtaken, no online library is left with old hints from another.
-  claim every name, library in @libraries {
-    every other, _ in library.neighbors.by_name {
-      @offline.has(name)
-        or @offline.has(other)
-        or (@libraries.get(other) is some(giver)
-          and every hops: Hops { library.is_current_with(giver, hops) })
-    }
+  claim every name: Name, other: Name, hops: Hops {
+    if @is_open_link(name, other) { @is_current(name, other, hops) }
+  } by {
+    depth_is_true(self, name, other, hops)
   }
 
   // It can't get there by closing a library, cutting a link or changing a catalog.
   claim identical(@offline, old @offline) and has_same_layout(@libraries, old @libraries)
 
-  for name in @behind.keys() { @catch_up(name, max_hops) }
+  names = @behind.keys()
+  for done, name in names {
+    invariant has_same_layout(@libraries, old @libraries) and @has_lost_no_ground(old self)
+    invariant every other in names[..done] { depth(@behind, other) == max_hops }
+
+    @catch_up(name, max_hops)
+  }
+
+  prove every name: Name { depth(@behind, name) == max_hops }
 }
 
 // Brings the hints that a library and its neighbors have from each other up to date.
 pub fn Network.exchange_hints_around(edit self, name: Name) {
+  claim every other: Name {
+    if @is_open_link(name, other) {
+      depth(@behind, name) == max_hops and depth(@behind, other) == max_hops
+    }
+  }
+
+  claim identical(@offline, old @offline) and has_same_layout(@libraries, old @libraries)
+
   if not @is_online(name) { return }
-  for neighbor in @online_neighbors(name) { @catch_up(neighbor, max_hops) }
+  neighbors = @online_neighbors(name)
+  for done, neighbor in neighbors {
+    invariant has_same_layout(@libraries, old @libraries) and @has_lost_no_ground(old self)
+    invariant every other in neighbors[..done] { depth(@behind, other) == max_hops }
+
+    @catch_up(neighbor, max_hops)
+  }
+
   @catch_up(name, max_hops)
 }
 
@@ -106,11 +216,28 @@ pub fn Network.exchange_hints_around(edit self, name: Name) {
 // so they catch up on that first.
 fn Network.catch_up(edit self, name: Name, layers: Depth) {
   decreases layers
+  claim every other: Name {
+    depth(@behind, other) <= max(depth(old @behind, other), layers)
+  }
+
+  claim depth(@behind, name) >= layers and @has_lost_no_ground(old self)
+  claim has_same_layout(@libraries, old @libraries)
 
   if depth(@behind, name) >= layers { return }
   @catch_up(name, layers - 1)
   if @is_online(name) {
-    for giver in @online_neighbors(name) {
+    givers = @online_neighbors(name)
+    for done, giver in givers {
+      invariant has_same_layout(@libraries, old @libraries) and @has_lost_no_ground(old self)
+      invariant depth(@behind, name) >= layers - 1
+      invariant every other: Name {
+        depth(@behind, other) <= max(depth(old @behind, other), layers - 1)
+      }
+
+      invariant every other in givers[..done] {
+        is_settled(@behind, @libraries, other, name, layers)
+      }
+
       @catch_up(giver, layers - 1)
       @carry_hints(giver, name, layers)
     }
@@ -121,7 +248,12 @@ fn Network.catch_up(edit self, name: Name, layers: Depth) {
 
 // Has `giver` send one layer of its hints until that's acknowledged.
 fn Network.carry_hints(edit self, giver: Name, hearer: Name, hops: Hops) {
+  claim has_same_layout(@libraries, old @libraries) and @has_lost_no_ground(old self)
+  claim depth(@behind, giver) < hops - 1 or is_settled(@behind, @libraries, giver, hearer, hops)
+
   while @libraries[giver].share_hints(hearer, hops) is some(envelope) {
+    invariant has_same_layout(@libraries, old @libraries) and @has_lost_no_ground(old self)
+
     @send(envelope)
     @deliver_all()
   }

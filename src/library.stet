@@ -6,7 +6,7 @@ import ./bloom { Shape, Title }
 import ./catalog { Catalog, Copies, no_hint_is_erased }
 import ./chart { Route, points_to, route_is_a_lead }
 import ./hints { Hops, max_hops }
-import ./neighbors { Edition, Name, Neighbors }
+import ./neighbors { Edition, Layer, Name, Neighbors }
 import ./queues { Queues }
 import ./search { Answer, Search }
 
@@ -190,6 +190,45 @@ pub fn Library.share_hints(edit self, neighbor: Name, hops: Hops) -> Envelope? {
   Envelope { stops: [@name(), neighbor], message: :hints(hops, layer.told) }
 }
 
+// What this library knows of one layer of its link to a neighbor.
+pub spec fn Library.side(self, neighbor: Name, hops: Hops) -> Layer? {
+  (try @neighbors.by_name.get(neighbor)).layer(hops)
+}
+
+// Whether the links are those of `before`, apart from one layer's newer edition or acknowledgment
+// if the envelope brings that. Only a new edition calls for a revision, of the next layer out.
+pub spec fn Library.has_noted(self, envelope: Envelope, before: Library) -> Bool {
+  opaque
+
+  (every name: Name, hops: Hops {
+    if before.side(name, hops) is some(was) {
+      @side(name, hops) is some(now)
+        and identical(now.told, was.told)
+        and (identical(now.heard, was.heard)
+          or (envelope.stops[0] == name
+            and envelope.message is :hints(sent, edition)
+            and sent == hops
+            and edition.version > was.heard.version
+            and identical(now.heard, edition)))
+        and (now.acknowledged == was.acknowledged
+          or (envelope.stops[0] == name
+            and envelope.message is :got_hints(sent, version)
+            and sent == hops
+            and version > was.acknowledged
+            and now.acknowledged == version))
+    } else {
+      @side(name, hops) is none
+    }
+  })
+    and every hops: Hops {
+      @needs_revision(hops) == before.needs_revision(hops)
+        or (envelope.message is :hints(sent, edition)
+          and sent == hops - 1
+          and before.side(envelope.stops[0], sent) is some(was)
+          and edition.version > was.heard.version)
+    }
+}
+
 // Handles an envelope, and returns the one that it leads to, if any.
 pub fn Library.receive(edit self, take envelope: Envelope) -> Envelope? {
   claim identical(@catalog, old @catalog)
@@ -226,6 +265,9 @@ pub fn Library.receive(edit self, take envelope: Envelope) -> Envelope? {
         },
       )
   }
+
+  // Nothing else that it knows of its links changes.
+  claim @has_noted(old envelope, old self)
 
   // An answer goes into the trail as it came, under its author's name, or else is ignored.
   claim if (old envelope).is_at_end() and (old envelope).message is :answer(id, answer) {

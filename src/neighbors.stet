@@ -122,6 +122,9 @@ pub spec fn Neighbors.is_revised(self, hops: Hops, catalog_filter: BitSet) -> Bo
 pub fn Neighbors.revise(edit self, hops: Hops, catalog_filter: BitSet) {
   claim @is_revised(hops, catalog_filter)
   claim @by_name.keys() == (old @by_name).keys()
+  claim every other: Hops {
+    if (old self).is_revised(other, catalog_filter) { @is_revised(other, catalog_filter) }
+  }
 
   // However many neighbors there are, each costs only a few merges of one filter into another.
   claim BitSet.add_all.calls.size <= if hops == 1 { 0 } else { 3 * @by_name.size }
@@ -146,6 +149,10 @@ pub fn Neighbors.revise(edit self, hops: Hops, catalog_filter: BitSet) {
     if not hints.have_same_bits(latest, told.filter) {
       told = Edition { version: told.version + 1, filter: latest }
     }
+  }
+
+  prove every recipient: Name, layer: Hops, bit: Int {
+    @has_heard(recipient, layer, bit) == (old self).has_heard(recipient, layer, bit)
   }
 }
 

@@ -35,11 +35,12 @@ pub type Network {
   claim every name, library in @libraries {
     library.catalog.owner == name and library.catalog.shape == @shape
   }
-  // Links go both ways. A library has only heard editions that it was told, and has only
-  // acknowledged those that it heard.
+  // Links join two libraries, both ways. A library has only heard editions that it was told, and
+  // has only acknowledged those that it heard.
   claim every giver: Name, hearer: Name, hops: Hops {
     if side(@libraries, giver, hearer, hops) is some(giving) {
-      side(@libraries, hearer, giver, hops) is some(hearing)
+      giver != hearer
+        and side(@libraries, hearer, giver, hops) is some(hearing)
         and hearing.heard.is_up_to(giving.told)
         and giving.acknowledged <= hearing.heard.version
     }
@@ -53,7 +54,6 @@ pub type Network {
       or depth(@behind, hearer) < hops
       or is_settled(@behind, @libraries, giver, hearer, hops)
   }
-  claim every name, _ in @behind { @libraries.has(name) }
   // The copies that a library has out are just those that reading rooms have from it.
   claim every lender: Name, title: Title {
     copies_out(@libraries, lender, title) == copies_borrowed(@libraries, lender, title)
@@ -69,7 +69,7 @@ spec fn copies_borrowed(libraries: Map<Name, Library>, lender: Name, title: Titl
 
 // What one library knows of one layer of its link to another.
 spec fn side(libraries: Map<Name, Library>, name: Name, other: Name, hops: Hops) -> Layer? {
-  (try (try libraries.get(name)).neighbors.by_name.get(other)).layer(hops)
+  (try libraries.get(name)).side(other, hops)
 }
 
 // Whether every library is still there, with its catalog, its loans and its links.
@@ -179,6 +179,12 @@ pub fn Network.link(edit self, first: Name, second: Name) {
   second_had_news = @libraries[second].needs_revision(1)
   @libraries[first].add_neighbor(second)
   @libraries[second].add_neighbor(first)
+
+  // No loan has changed. Saying so here keeps the proof quick.
+  prove every lender: Name, title: Title {
+    copies_borrowed(@libraries, lender, title) == copies_borrowed(old @libraries, lender, title)
+  }
+
   note_news(edit @behind, @libraries, first, first_had_news)
   note_news(edit @behind, @libraries, second, second_had_news)
   fall_behind(edit @behind, @libraries, first, 0)
@@ -257,6 +263,8 @@ pub fn Network.search(
   luck = copy @search_rng
   var layers: Depth = 1
   loop {
+    invariant has_same_layout(@libraries, old @libraries)
+
     @catch_up(home, layers)
     ended = @run_search(home, title, budget)
     if has_looked_no_further(ended, depth(@behind, home)) { return ended }
@@ -542,14 +550,14 @@ fn Network.send(edit self, take outgoing: Envelope?) {
 
 fn Network.deliver_all(edit self) {
   claim @shape == old @shape and has_same_layout(@libraries, old @libraries)
-  claim @is_faithful_to(old self)
+  claim @is_faithful_to(old self) and @has_lost_no_ground(old self)
 
   while not @in_flight.is_empty() { @deliver_one() }
 }
 
 fn Network.deliver_one(edit self) {
   claim has_same_layout(@libraries, old @libraries)
-  claim @is_faithful_to(old self)
+  claim @is_faithful_to(old self) and @has_lost_no_ground(old self)
 
   envelope = @in_flight.swap_remove(@rng.below(@in_flight.size))
   recipient: Name = envelope.recipient()

@@ -1,6 +1,6 @@
 // Proofs that follow a title from its holder's catalog, through the hints that each library passes
-// on, to a search. They suppose that hints are current, which is what `Network.exchange_hints`
-// claims, and that the search's questions were answered. Carrying those is only tested.
+// on, to a search. They suppose that the hints on its way are current, which `Network.search` and
+// `way_is_current` claim, and that its questions were answered. Carrying those is only tested.
 part of library
 
 // Whether a library has heard just what `giver` would now tell it in one layer of its hints.
