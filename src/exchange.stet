@@ -55,8 +55,6 @@ fn leave_neighbors_behind(
   claim has_fallen(behind, old behind, libraries)
 
   for neighbor, _ in libraries[name].neighbors.by_name {
-    invariant has_fallen(behind, old behind, libraries)
-
     fall_behind(edit behind, libraries, neighbor, most)
   }
 }

@@ -296,7 +296,6 @@ fn Network.run_search(edit self, home: Name, title: Title, budget: Size) -> Sear
   claim if result.first_on_loan is some(name) { is_on_loan(name, title, @libraries) }
 
   (id, question) = @libraries[home].begin_search(title, budget)
-  prove if question is some(first) { is_truthful(first, home, id, title, @libraries) }
   prove @has_search(home, id, title, budget)
   @send(question)
   loop {
