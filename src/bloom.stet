@@ -15,12 +15,24 @@ pub fn Title.new(typed: Str) -> Title { Title { key: unicode.name_key(plain_spel
 // Takes out the differences that pasting brings: zero-width spaces, the kind and amount of white
 // space, and curly quotes.
 pub fn plain_spelling(typed: Str) -> Text {
-  unicode.words(typed.replace("\u{200b}", ""))
-    .join(" ")
-    .replace("‘", "'")
-    .replace("’", "'")
-    .replace("“", "\"")
-    .replace("”", "\"")
+  var plain = "", needs_space = false
+  for char in typed.chars {
+    if char == '\u{200b}' { continue }
+    if char.is_space() {
+      needs_space = not plain.is_empty()
+      continue
+    }
+
+    if needs_space { plain += " " }
+    needs_space = false
+    plain.push_char(match char {
+      '‘' | '’' => '\''
+      '“' | '”' => '"'
+      else => char
+    })
+  }
+
+  plain
 }
 
 // Hints are meant to be small. Each link keeps six filters, so a large network can run out of

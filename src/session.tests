@@ -36,24 +36,8 @@ fn no_layers() -> Layers { [Set(), Set(), Set()] }
 
 // The book that a title stands for. The model only knows the case of ASCII letters.
 fn book_of(title: Str) -> Text {
-  var book = "", is_after_space = false
-  for char in title.chars {
-    if char == '\u{200b}' { continue }
-    if char.is_space() {
-      is_after_space = true
-      continue
-    }
-
-    if is_after_space and not book.is_empty() { book += " " }
-    is_after_space = false
-    book.push_char(match char {
-      '‘' | '’' => '\''
-      '“' | '”' => '"'
-      else => char.lower_ascii()
-    })
-  }
-
-  book
+  spaced = unicode.words(title.replace("\u{200b}", "")).join(" ")
+  spaced.replace("‘", "'").replace("’", "'").replace("“", "\"").replace("”", "\"").lower_ascii()
 }
 
 fn Model.run(edit self, statement: Statement) {
