@@ -179,12 +179,6 @@ pub fn Network.link(edit self, first: Name, second: Name) {
   second_had_news = @libraries[second].needs_revision(1)
   @libraries[first].add_neighbor(second)
   @libraries[second].add_neighbor(first)
-
-  // No loan has changed. Saying so here keeps the proof quick.
-  prove every lender: Name, title: Title {
-    copies_borrowed(@libraries, lender, title) == copies_borrowed(old @libraries, lender, title)
-  }
-
   note_news(edit @behind, @libraries, first, first_had_news)
   note_news(edit @behind, @libraries, second, second_had_news)
   fall_behind(edit @behind, @libraries, first, 0)
@@ -476,7 +470,21 @@ pub fn Network.pass_copy(edit self, from: Name, to: Name, title: Title) -> Hando
   }
 
   _ = @libraries[from].end_loan(title)
+  spec in_van = @libraries
   @libraries[to].accept_loan(lender, title)
+
+  // One room has a copy less and the other a copy more. Saying so keeps the proof quick.
+  prove every room: Name, book: Title {
+    (book == title and room == from)
+      or lenders(in_van, room, book) == lenders(old @libraries, room, book)
+  }
+
+  prove every room: Name, book: Title {
+    (book == title and room == to) or lenders(@libraries, room, book) == lenders(in_van, room, book)
+  }
+
+  prove has_new_loans(old @libraries, in_van, lender, title, [from])
+    and has_new_loans(@libraries, in_van, lender, title, [to])
   :passed(lender)
 }
 
