@@ -70,6 +70,10 @@ awk 'BEGIN {
 }' | (ulimit -t 15; "$PROGRAM") > out
 grep -qxF '2,000 requests: 2,000 found, 0 gave up, 0 out of leads.' out
 
+# A book that's three hops away needs every layer, but still only around the library that asks.
+growing_ring 10000 200000 8 | (ulimit -t 30; "$PROGRAM") > out
+grep -qxF '20,000 requests: 20,000 found, 0 gave up, 0 out of leads.' out
+
 # The county library gets a second copy of each of its 100,000 titles, just before a branch borrows
 # it. That takes about one of the 15 seconds that it's allowed.
 awk 'BEGIN {
