@@ -17,12 +17,14 @@ None.
    that the report shows, however messages are lost, late or repeated.
 8. No copy sits free while someone waits for it at that library, and nobody jumps the line.
 9. A script with no `copies`, `borrow` or `return` prints the report that it did before there were
-   loans. One with no `pass` prints the report that it did before there were passes. This yields
-   only to today's rules for a title's spelling, a name's accents and a line's ending.
+   loans. One with no `pass` prints the report that it did before there were passes. The exceptions
+   are scripts that depend on a title's plain spelling, a name's accents or a lone carriage return.
 10. A passed copy still belongs to its lender, and goes back there when it's returned.
 11. A pass never goes ahead of the lender's list, even to the room that's first in line.
 12. A withdrawn copy isn't passed on: no pass is made while its lender has more out than it owns.
 13. Spellings of one title share their copies, loans, waiting list and hints.
+14. A library learns of others' books only from its neighbors' messages.
+15. A report is the same as if hints had spread after every line, with or without lost messages.
 
 ## Other rules
 - A search stays within three hops of the reading room, so "out of leads" says nothing about a copy

@@ -102,9 +102,10 @@ as `head` does, it ends quietly with 141.
 ## What's proved
 The proofs cover each library's rules, the exchange of hints, and what comes of a search, a borrow,
 a return or a pass. The steps around those are only tested: reading a script and its options, making
-its changes to the network (such as `link`, `add`, `remove` and `offline`), choosing when to
-exchange hints, and writing the report. So are working out a title's bits, and which spellings are
-the same title. No proof says that a search or an exchange ends, or how long it takes.
+its changes to the network (such as `link`, `add`, `remove` and `offline`), exchanging hints before
+a pause, an `offline` or the totals, and writing the report. So are working out a title's bits, and
+which spellings are the same title or name. No proof says that a search or an exchange ends, or how
+long it takes.
 
 - **Finds.** A book is only found at a library that checked its catalog and really has a free copy,
   whatever messages are lost. A library answers from its catalog and loans as they are when it's
@@ -123,6 +124,10 @@ the same title. No proof says that a search or an exchange ends, or how long it 
 - **Exchanges.** When an exchange of hints is over, every online library has the current hints of
   each online neighbor, however messages were lost or overtaken. So a title has a hint at every
   library that's up to three hops away through online libraries.
+- **Hints for a request.** A request doesn't wait for a whole exchange. Unless hints are paused,
+  they're current along every way through online libraries, as far as its search looked: as many
+  hops as any visit was hinted at if it finds the book, and otherwise three. That its report is
+  then just what a whole exchange would have given is only tested.
 - **The nearest copy.** Suppose that a free copy is within three hops, and that the libraries on the
   way to it have current hints, don't change during the search, and answer whenever they're asked.
   Then a search finds that copy or one that's no further off, unless its budget runs out first. That
@@ -148,6 +153,8 @@ a waiting reader, the lender's side is proved, and which room gains or loses it 
 - A script's whole report, apart from how its columns line up, is compared on drawn scripts with a
   plain model in which hints spread after each line. That covers what each line does, ties, wasted
   visits, the printed trail, loans, passes, waits and the totals. The model loses no messages.
+- On drawn scripts, all spellings of a title are one book, a name is the same however its accents
+  are typed, and any mix of line endings gives the same report or mistake.
 - With lost messages, a report is the same if hints are exchanged after every line, or if lines that
   change nothing are repeated. `--loss` loses the share of messages that it says, on each hop.
 - On random networks, with enough budget and no lost messages, a search finds the nearest copy that
@@ -160,8 +167,8 @@ a waiting reader, the lender's side is proved, and which room gains or loses it 
 - That the example's report is what it was before there were loans, as are its totals with loss.
 - That a question is sent three times, how titles are compared, and how often a filter matches
   falsely.
-- That hints which haven't changed aren't sent again as new ones, without which an exchange wouldn't
-  end.
+- That hints which haven't changed aren't sent again as new ones, that a line which changes no hint
+  has none worked out again, and that a request makes no work further off than it looks.
 - Reading scripts, each option with its default and limits, and the exit codes.
 
 That a library only sends to its neighbors is checked on every message, and that nothing is still in
@@ -170,8 +177,39 @@ flight is checked as each search begins.
 ## The code
 src/library.stet has the rules that each library follows, built on catalog, neighbors and search.
 src/reach.stet has the proofs that join those up, and src/lending.stet has the rules for loans.
-src/network.stet carries their messages and books, and src/session.stet drives it from a script.
+src/network.stet carries their messages and books, src/exchange.stet decides when hints are carried,
+and src/session.stet drives it all from a script.
 
-A script with 10,000 libraries, a million titles and 100,000 requests takes about 4 seconds and
-600 MB, and so does one with a million loans and a million waits. Hints take about 1.5 bytes a link
-for each of `--bits`, so 2,000 links at the largest size need 3 GB.
+## Time and memory
+A script reads as if hints spread after each line, but they're only carried when they're needed. So
+its time depends on its shape as well as its size. These were measured on one machine, with the
+default options unless others are given. In a ring, each library is linked to the next three. *The
+large ring* has 10,000 libraries, a million titles and 100,000 requests, each for a book next door.
+
+| Script | Seconds | Memory |
+|-|-:|-:|
+| The large ring, with the requests last | 3 | 470 MB |
+| The large ring, with a request after every tenth new title | 4 | 470 MB |
+| A ring of 40 that adds 120,000 titles in that way, with `--bits 262144` | 0.5 | 60 MB |
+| 100 libraries that are all linked, with a request for each of 2,000 titles as it's added | 0.2 | 30 MB |
+| A hub with 2,000 branches, and a `copies` and a `borrow` for each of its 100,000 titles | 0.5 | 80 MB |
+| A million loans and a million waits, for one title between two libraries | 5 | 600 MB |
+
+These are slower. A search that passes through a hub reads the hints of all its branches. A request
+whose book is far off, or isn't found, needs all the new hints within three hops, and a pause needs
+those of the whole network. Each lost hint is sent again, and the report is kept until the end.
+
+| Script | Seconds | Memory |
+|-|-:|-:|
+| 10,000 branches of one hub, a million titles, and then 100,000 requests for any of them | 26 | 360 MB |
+| The large ring with the requests last, and `--loss 90` | 4 | |
+| The same with `--loss 99` | 90 | |
+| The same with no loss, and `--hashes 32` | 5 | 1.6 GB |
+| The large ring with requests between new titles, for books that are three hops away | 18 | 500 MB |
+| The same for books next door, with an `offline` and an `online` around each request | 36 | 530 MB |
+| The same with `pause hints` and `resume hints` around each request instead | 180 | 490 MB |
+| The ring of 40, for books that are three hops away | 8 | 60 MB |
+| The 100 linked libraries, with each request for a title that nobody holds | 34 | 50 MB |
+| A million loans and a million waits, for the large ring's million titles | 33 | 2.8 GB |
+
+Hints take about a byte a link for each of `--bits`, so 2,000 links at the largest size need 2 GB.
