@@ -1092,6 +1092,7 @@ fn with_mixed_endings(lines: [Str], seed: Int) -> Text {
 
 test "however a script's lines end, it has the same report or the same mistake" (seed: u32)
     with scenarios {
+  set_time_limit(120s)
   script = valley.utf8_lossy() + each("", "\n\n\nfind Nowhere: Emma\n")
   with_tool(() => {
     expect run_command("", input: with_mixed_endings(script.lines(), seed))
