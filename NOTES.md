@@ -66,8 +66,9 @@ None.
 - The totals have a line for loans if the script has a `borrow`, even one that wasn't searched.
 - A count of copies is plain digits, with no sign or commas.
 - Repeating a `link`, `offline`, `online`, `pause hints` or `resume hints` changes nothing.
-- Two names are the same just if Unicode calls them canonically equivalent, so the ångström sign is
-  also Å. A mistake spells a name as it was declared, but a second declaration as its own line does.
+- Two names are the same just if Unicode calls them canonically equivalent, so the angstrom sign is
+  the letter that it looks like. A mistake spells a name as it was declared, except that a second
+  declaration is quoted from its own line.
 - An offline library's catalog can still change. A request there is reported as not searched.
 - A `#` later in a line is part of its name or title.
 - A script with a mistake prints no report, only the first mistake and its line.
