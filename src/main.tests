@@ -7,6 +7,9 @@ const valley_report: [u8] = embed "../examples/valley.out"
 
 const two_libraries = "library A\nlibrary B\nlink A, B\n"
 
+const three_in_a_row =
+  "library Ashford\nlibrary Brill\nlibrary Cray\nlink Ashford, Brill\nlink Brill, Cray\n"
+
 fn with_tool(scene: fn()) {
   scenarios.run(main, autostart: false, files: [("valley.txt", valley.utf8_lossy())], scene)
 }
@@ -20,6 +23,22 @@ fn outcomes(lines: Str, arguments: Str = "") -> List<Text> {
   })
 }
 
+fn expect_report(lines: Str, report: Str, arguments: Str = "") {
+  with_tool(() => {
+    expect run_command(arguments, input: lines) == CommandResult { stdout: report }
+  })
+}
+
+// Expects the command to print just this mistake, and no report.
+fn expect_mistake(lines: Str, line_number: Int, message: Str, arguments: Str = "") {
+  with_tool(() => {
+    expect run_command(arguments, input: lines)
+      == CommandResult { exit_code: 1, stderr: "reading-room: line {line_number}: {message}\n" }
+  })
+}
+
+fn no_library_called(name: Str) -> Text { "there's no library called \"{name}\" above this line" }
+
 test "the example's report, which without loss is the same for any seed" with scenarios {
   with_tool(() => {
     expect run_command("--bits 64 --seed {each(1, 2)} valley.txt")
@@ -27,8 +46,7 @@ test "the example's report, which without loss is the same for any seed" with sc
   })
 }
 
-test "with lost messages, the example has the totals that it had before there were loans"
-    with scenarios {
+test "with lost messages, the seed decides the example's totals" with scenarios {
   (seed, totals) = each(
     (1, "1 found, 1 gave up, 3 out of leads.\n12 visits, 10 wasted (4 unanswered).\nHints"),
     (2, "0 found, 1 gave up, 4 out of leads.\n12 visits, 12 wasted (6 unanswered).\nHints"),
@@ -178,17 +196,12 @@ test "a mistake is reported with its line, and no report is printed" with scenar
     ("pass A: Emma", "expected pass FROM, TO: TITLE"),
     ("pass A, A: Emma", "\"A\" can't pass a book to itself"),
   )
-  with_tool(() => {
-    expect run_command("", input: "{two_libraries}find A: Emma\n{line}\n")
-      == CommandResult { exit_code: 1, stderr: "reading-room: line 5: {message}\n" }
-  })
+  expect_mistake("{two_libraries}find A: Emma\n{line}\n", 5, message)
 }
 
 test "blank lines and comments count in a mistake's line number" with scenarios {
-  with_tool(() => {
-    expect run_command("", input: "\n# the valley\n\nlibrary\nlink").stderr
-      .starts_with("reading-room: line 4: expected library NAME")
-  })
+  message = "expected library NAME, with no comma or colon in the name"
+  expect_mistake("\n# the valley\n\nlibrary\nlink", 4, message)
 }
 
 test "case counts in a library's name" with scenarios {
@@ -206,9 +219,9 @@ test "no line of a report or a mistake has a control character from the script" 
       "  1  A\u{fffd} > B\u{fffd}  hinted at 1 hop  has it",
       "  Found at B\u{fffd}, 1 hop away. 1 visit, 0 wasted.",
     ]
-    expect run_command("", input: "find \u{1b}c: Emma").stderr
-      == "reading-room: line 1: there's no library called \"\\x1bc\" above this line\n"
   })
+
+  expect_mistake("find \u{1b}c: Emma", 1, no_library_called("\\x1bc"))
 }
 
 test "every line that names a library refuses an unknown one" with scenarios {
@@ -226,12 +239,7 @@ test "every line that names a library refuses an unknown one" with scenarios {
     "offline Z",
     "online Z",
   )
-  with_tool(() => {
-    expect run_command("-", input: two_libraries + line) == CommandResult {
-      exit_code: 1,
-      stderr: "reading-room: line 4: there's no library called \"Z\" above this line\n",
-    }
-  })
+  expect_mistake(two_libraries + line, 4, no_library_called("Z"), "-")
 }
 
 test "a missing file or a bad option exits with 2" with scenarios {
@@ -264,29 +272,13 @@ test "a damaged script gives a report or a mistake" (position: u16, new_byte: u8
   expect session.finish().contains("request")
 }
 
-fn expect_report(lines: Str, report: Str, arguments: Str = "") {
-  with_tool(() => {
-    expect run_command(arguments, input: lines) == CommandResult { stdout: report }
-  })
-}
-
 test "a bad count is a mistake, and the loans before it aren't reported" with scenarios {
   lines = "library Brill\nadd Brill: Emma\nborrow Brill: Emma\ncopies Brill, 0: Emma\n"
-  with_tool(() => {
-    expect run_command("", input: lines) == CommandResult {
-      exit_code: 1,
-      stderr: "reading-room: line 4: expected copies NAME, COUNT: TITLE, with 1 to 1000000 copies\n",
-    }
-  })
+  expect_mistake(lines, 4, "expected copies NAME, COUNT: TITLE, with 1 to 1000000 copies")
 }
 
 test "a search goes on past a copy that's on loan, until it's returned" with scenarios {
-  lines = """
-    library Ashford
-    library Brill
-    library Cray
-    link Ashford, Brill
-    link Brill, Cray
+  lines = three_in_a_row + """
     add Brill: Emma
     add Brill: Emma
     add Cray: Emma
@@ -331,12 +323,7 @@ test "a search goes on past a copy that's on loan, until it's returned" with sce
 }
 
 test "a script with no borrow has no total of loans" with scenarios {
-  lines = """
-    library Ashford
-    library Brill
-    library Cray
-    link Ashford, Brill
-    link Brill, Cray
+  lines = three_in_a_row + """
     copies Cray, 1000000: Dune: Messiah
     find Ashford: dune: messiah
     return Ashford: Dune: Messiah
@@ -358,12 +345,7 @@ test "a script with no borrow has no total of loans" with scenarios {
 }
 
 test "a list is served in order, even where libraries are offline" with scenarios {
-  lines = """
-    library Ashford
-    library Brill
-    library Cray
-    link Ashford, Brill
-    link Brill, Cray
+  lines = three_in_a_row + """
     add Brill: Emma
     borrow Brill: Emma
     borrow Cray: Emma
@@ -418,12 +400,7 @@ test "a list is served in order, even where libraries are offline" with scenario
 }
 
 test "a return frees no copy while as many are out as are owned" with scenarios {
-  lines = """
-    library Ashford
-    library Brill
-    library Cray
-    link Ashford, Brill
-    link Brill, Cray
+  lines = three_in_a_row + """
     copies Brill, 2: Emma
     add Brill: Emma
     borrow Ashford: Emma
@@ -462,12 +439,7 @@ test "a return frees no copy while as many are out as are owned" with scenarios 
 }
 
 test "removing a title cancels its list, and its loans outlast it" with scenarios {
-  lines = """
-    library Ashford
-    library Brill
-    library Cray
-    link Ashford, Brill
-    link Brill, Cray
+  lines = three_in_a_row + """
     add Brill: Emma
     borrow Ashford: Emma
     borrow Cray: Emma
@@ -524,12 +496,7 @@ test "removing a title cancels its list, and its loans outlast it" with scenario
 
 test "a reading room waits for its own copy first, and returns its oldest loan first"
     with scenarios {
-  lines = """
-    library Ashford
-    library Brill
-    library Cray
-    link Ashford, Brill
-    link Brill, Cray
+  lines = three_in_a_row + """
     add Ashford: Kim
     add Brill: Kim
     add Cray: Kim
@@ -649,23 +616,31 @@ test "a borrow that isn't searched still brings the total of loans" with scenari
   })
 }
 
-test "--help shows the last of its lines of a script" with scenarios {
-  with_tool(() => { expect run_command("--help").stdout.contains("# a comment") })
-}
+test "--help shows every kind of line, and each option with its limits and default" with scenarios {
+  help = """
+    usage: reading-room [options] [FILE]
+    Finds books in nearby libraries by following their hints. Reads a script from FILE, or from
+    standard input, with one of these on each line:
+    library NAME      add NAME: TITLE             find NAME: TITLE
+    link NAME, NAME   copies NAME, COUNT: TITLE   borrow NAME: TITLE
+    offline NAME      remove NAME: TITLE          return NAME: TITLE
+    online NAME       pause hints                 pass FROM, TO: TITLE
+    budget VISITS     resume hints                # a comment
+      --budget N  the visits that a search may make, until a budget line (at least 0) (10 by default)
+      --bits N    the size of each layer of a hint (1 to 1048576) (8192 by default)
+      --hashes N  how many bits stand for a title (1 to 32) (3 by default)
+      --loss N    the percentage of messages that are lost on each hop (0 to 99) (0 by default)
+      --seed N    chooses which messages are lost (1 by default)
+      -h, --help
 
-test "--help shows the pass line" with scenarios {
+    """
   with_tool(() => {
-    expect run_command("--help").stdout.contains("pass FROM, TO: TITLE")
+    expect run_command("--help") == CommandResult { stdout: help }
   })
 }
 
 test "a passed copy stays on loan until its new room returns it to the lender" with scenarios {
-  lines = """
-    library Ashford
-    library Brill
-    library Cray
-    link Ashford, Brill
-    link Brill, Cray
+  lines = three_in_a_row + """
     add Brill: Emma
     borrow Ashford: Emma
     pass Ashford, Cray: Emma
@@ -894,17 +869,15 @@ test "a loan from a list is returned after one that was made during the wait" wi
 
 test "a pass to the same room or an undeclared one is a mistake, with a loan or without"
     with scenarios {
-  (lines, message) = each(
+  (lines, line_number, message) = each(
     (
       "add Ashford: Emma\nborrow Ashford: Emma\npass Ashford, Ashford: Emma\n",
-      "line 4: \"Ashford\" can't pass a book to itself",
+      4,
+      "\"Ashford\" can't pass a book to itself",
     ),
-    ("pass Ashford, Cray: Emma\n", "line 2: there's no library called \"Cray\" above this line"),
+    ("pass Ashford, Cray: Emma\n", 2, no_library_called("Cray")),
   )
-  with_tool(() => {
-    expect run_command("", input: "library Ashford\n" + lines)
-      == CommandResult { exit_code: 1, stderr: "reading-room: {message}\n" }
-  })
+  expect_mistake("library Ashford\n" + lines, line_number, message)
 }
 
 // Lends B's Emma to A, and runs more lines about A, B and C. Returns the sentences about loans that
@@ -962,9 +935,6 @@ test "a removed title isn't passed on until it's added again" with scenarios {
     ]
   })
 }
-
-const three_in_a_row =
-  "library Ashford\nlibrary Brill\nlibrary Cray\nlink Ashford, Brill\nlink Brill, Cray\n"
 
 test "spellings of a title share its copies, loans, list and hints" with scenarios {
   lines = three_in_a_row + """
@@ -1039,12 +1009,17 @@ test "spaces and the shape of quotes don't hide a book, but other marks count" w
 }
 
 test "a title of just zero-width spaces and white space is missing" with scenarios {
-  start = each("add A", "copies A, 2", "remove A", "find A", "borrow A", "return A", "pass A, B")
-  with_tool(() => {
-    result =
-      run_command("", input: "{two_libraries}{start}: {each("\u{200b}", "\u{200b} \u{200b}")}")
-    expect result.exit_code == 1 and result.stderr.starts_with("reading-room: line 4: expected")
-  })
+  (start, form) = each(
+    ("add A", "add NAME: TITLE"),
+    ("copies A, 2", "copies NAME, COUNT: TITLE, with 1 to 1000000 copies"),
+    ("remove A", "remove NAME: TITLE"),
+    ("find A", "find NAME: TITLE"),
+    ("borrow A", "borrow NAME: TITLE"),
+    ("return A", "return NAME: TITLE"),
+    ("pass A, B", "pass FROM, TO: TITLE"),
+  )
+  title = each("\u{200b}", "\u{200b} \u{200b}")
+  expect_mistake("{two_libraries}{start}: {title}", 4, "expected {form}")
 }
 
 test "a carriage return ends a line, alone or before a line feed" with scenarios {
@@ -1067,13 +1042,8 @@ test "a carriage return ends a line, alone or before a line feed" with scenarios
 }
 
 test "a mistake's line number counts every kind of ending" with scenarios {
-  with_tool(() => {
-    expect run_command("", input: "# A comment\rlibrary Ashford\r\n\rfind Brill: Emma\r")
-      == CommandResult {
-        exit_code: 1,
-        stderr: "reading-room: line 4: there's no library called \"Brill\" above this line\n",
-      }
-  })
+  lines = "# A comment\rlibrary Ashford\r\n\rfind Brill: Emma\r"
+  expect_mistake(lines, 4, no_library_called("Brill"))
 }
 
 // Ends each line in one of the three ways.
@@ -1145,10 +1115,7 @@ test "two spellings of a name can't be declared, linked or passed between" with 
     ("pass Zo\u{eb}, Zoe\u{308}: Emma", "\"Zoe\u{308}\" can't pass a book to itself"),
     ("remove Zo\u{eb}: Emma", "\"Zoe\u{308}\" doesn't hold \"Emma\""),
   )
-  with_tool(() => {
-    expect run_command("", input: "library Zoe\u{308}\n{line}\n")
-      == CommandResult { exit_code: 1, stderr: "reading-room: line 2: {message}\n" }
-  })
+  expect_mistake("library Zoe\u{308}\n{line}\n", 2, message)
 }
 
 test "accents, case, spaces and quotes still tell names apart" with scenarios {

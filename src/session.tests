@@ -549,7 +549,7 @@ test "with lost messages too, repeating a line changes nothing" (seed: u32) {
   expect_same_with_repeats(seed, has_loans: each(false, true))
 }
 
-test "two scripts in which the hints that were sent once changed a search's luck" {
+test "how many hints were sent doesn't decide which of a search's messages are lost" {
   expect_same_when_eager(0)
   expect_same_with_repeats(7)
 }
