@@ -199,3 +199,125 @@ test "each request sees the hints that the lines above it left" with scenarios {
     """
   expect_report(lines, report, "--bits 64")
 }
+
+test "a new link brings a book within three hops, and repeating it changes nothing" with scenarios {
+  lines = """
+    library Ashford
+    library Brill
+    library Cray
+    library Dent
+    library Eype
+    link Ashford, Brill
+    link Brill, Cray
+    link Cray, Dent
+    link Dent, Eype
+    add Eype: Emma
+    find Ashford: Emma
+    link Ashford, Cray
+    link Cray, Ashford
+    find Ashford: Emma
+    """
+  report = """
+    Ashford asks for "Emma"
+      Out of leads. 0 visits, 0 wasted.
+
+    Ashford asks for "Emma"
+      1  Ashford > Cray                hinted at 3 hops  not here
+      2  Ashford > Cray > Dent         hinted at 3 hops  not here
+      3  Ashford > Cray > Dent > Eype  hinted at 3 hops  has it
+      Found at Eype, 3 hops away. 3 visits, 0 wasted.
+
+    2 requests: 1 found, 0 gave up, 1 out of leads.
+    3 visits, 0 wasted.
+    Hints of 64 bits are 0.5% full at one hop, 0.5% at two and 0.9% at three.
+
+    """
+  expect_report(lines, report, "--bits 64")
+}
+
+test "a hint only gets past a library that is online while hints aren't paused" with scenarios {
+  lines = three_in_a_row + """
+    pause hints
+    add Cray: Emma
+    offline Brill
+    pause hints
+    resume hints
+    find Ashford: Emma
+    pause hints
+    online Brill
+    borrow Ashford: Emma
+    resume hints
+    borrow Ashford: Emma
+    pause hints
+    add Ashford: Kim
+    """
+  report = """
+    Ashford asks for "Emma"
+      Out of leads. 0 visits, 0 wasted.
+
+    Ashford asks to borrow "Emma"
+      Out of leads. 0 visits, 0 wasted.
+
+    Ashford asks to borrow "Emma"
+      1  Ashford > Brill         hinted at 2 hops  not here
+      2  Ashford > Brill > Cray  hinted at 2 hops  has it
+      Borrowed from Cray, 2 hops away. 2 visits, 0 wasted.
+
+    3 requests: 1 found, 0 gave up, 2 out of leads.
+    2 visits, 0 wasted.
+    Loans: 1 made, 0 returned, 0 waiting.
+    Hints of 64 bits are 1.2% full at one hop, 1.2% at two and 0.0% at three.
+
+    """
+  expect_report(lines, report, "--bits 64")
+}
+
+test "lost messages can leave a visit unanswered, but hold no hint back" with scenarios {
+  lines = """
+    library Ashford
+    library Brill
+    library Cray
+    library Dent
+    link Ashford, Brill
+    link Brill, Cray
+    link Cray, Dent
+    add Dent: Emma
+    find Ashford: Emma
+    add Cray: Kim
+    find Ashford: Kim
+    add Dent: Dune
+    borrow Ashford: Dune
+    find Ashford: Emma
+    """
+  report = """
+    Ashford asks for "Emma"
+      1  Ashford > Brill                hinted at 3 hops  not here   wasted
+      2  Ashford > Brill > Cray         hinted at 3 hops  not here   wasted
+      3  Ashford > Brill > Cray > Dent  hinted at 3 hops  no answer  wasted
+      Out of leads. 3 visits, 3 wasted (1 unanswered).
+
+    Ashford asks for "Kim"
+      1  Ashford > Brill         hinted at 2 hops  not here
+      2  Ashford > Brill > Cray  hinted at 2 hops  has it
+      Found at Cray, 2 hops away. 2 visits, 0 wasted.
+
+    Ashford asks to borrow "Dune"
+      1  Ashford > Brill                hinted at 3 hops  not here
+      2  Ashford > Brill > Cray         hinted at 3 hops  not here
+      3  Ashford > Brill > Cray > Dent  hinted at 3 hops  has it
+      Borrowed from Dent, 3 hops away. 3 visits, 0 wasted.
+
+    Ashford asks for "Emma"
+      1  Ashford > Brill                hinted at 3 hops  not here
+      2  Ashford > Brill > Cray         hinted at 3 hops  not here
+      3  Ashford > Brill > Cray > Dent  hinted at 3 hops  has it
+      Found at Dent, 3 hops away. 3 visits, 0 wasted.
+
+    4 requests: 3 found, 0 gave up, 1 out of leads.
+    11 visits, 3 wasted (1 unanswered).
+    Loans: 1 made, 0 returned, 0 waiting.
+    Hints of 64 bits are 3.1% full at one hop, 2.3% at two and 1.6% at three.
+
+    """
+  expect_report(lines, report, "--bits 64 --loss 20 --seed 3")
+}

@@ -41,6 +41,23 @@ test "every line that names a library refuses an unknown one" with scenarios {
   expect_mistake(two_libraries + line, 4, no_library_called("Z"), "-")
 }
 
+test "only the first mistake is reported, and an unknown name comes before a link to itself"
+    with scenarios {
+  lines = "library Ashford\nfind Ashford: Emma\nlink Cray, Cray\nlend Ashford: Emma\n"
+  expect_mistake(lines, 3, no_library_called("Cray"))
+}
+
+test "removing a title twice is a mistake, even while a copy is out" with scenarios {
+  lines = """
+    library Brill
+    add Brill: Emma
+    borrow Brill: Emma
+    remove Brill: Emma
+    remove Brill: EMMA
+    """
+  expect_mistake(lines, 5, "\"Brill\" doesn't hold \"EMMA\"", "-")
+}
+
 test "a bad count is a mistake, and the loans before it aren't reported" with scenarios {
   lines = "library Brill\nadd Brill: Emma\nborrow Brill: Emma\ncopies Brill, 0: Emma\n"
   expect_mistake(lines, 4, "expected copies NAME, COUNT: TITLE, with 1 to 1000000 copies")

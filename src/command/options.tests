@@ -1,5 +1,5 @@
 // Each option, with its default and its limits.
-import server/scenarios { CommandResult, run_command }
+import server/scenarios { CommandResult, run_command, write_file }
 import ../main { outcomes, two_libraries, with_tool }
 
 test "--help shows every kind of line, and each option with its limits and default" with scenarios {
@@ -102,5 +102,59 @@ test "--seed chooses which messages are lost, and is 1 by default" with scenario
     first = outcomes(lines, "--loss 50 --seed 1")
     expect outcomes(lines, "--loss 50") == first
     expect outcomes(lines, "--loss 50 --seed 2") != first
+  })
+}
+
+test "the options apply to a script in a file" with scenarios {
+  lines = """
+    library Ashford
+    library Brill
+    library Cray
+    link Ashford, Cray
+    link Ashford, Brill
+    add Cray: Kim
+    add Brill: Kim
+    add Brill: Emma
+    remove Brill: Kim
+    find Ashford: Emma
+    budget 2
+    find Ashford: Emma
+    find Ashford: Dune
+    budget 0
+    find Ashford: Emma
+    find Brill: Emma
+    """
+  report = """
+    Ashford asks for "Emma"
+      1  Ashford > Cray  hinted at 1 hop  not here  wasted
+      Gave up: the budget is spent, with a lead still untried. 1 visit, 1 wasted.
+
+    Ashford asks for "Emma"
+      1  Ashford > Cray   hinted at 1 hop  not here  wasted
+         back to Ashford
+      2  Ashford > Brill  hinted at 1 hop  has it
+      Found at Brill, 1 hop away. 2 visits, 1 wasted.
+
+    Ashford asks for "Dune"
+      1  Ashford > Cray   hinted at 1 hop  not here  wasted
+         back to Ashford
+      2  Ashford > Brill  hinted at 1 hop  not here  wasted
+      Out of leads. 2 visits, 2 wasted.
+
+    Ashford asks for "Emma"
+      Gave up: the budget is spent, with a lead still untried. 0 visits, 0 wasted.
+
+    Brill asks for "Emma"
+      Found at Brill, on its own shelves. 0 visits, 0 wasted.
+
+    5 requests: 2 found, 2 gave up, 1 out of leads.
+    5 visits, 4 wasted.
+    Hints of 1 bit are 50.0% full at one hop, 50.0% at two and 0.0% at three.
+
+    """
+  with_tool(() => {
+    write_file("county/script.txt", lines)
+    expect run_command("--bits 1 --hashes 1 --budget 1 county/script.txt")
+      == CommandResult { stdout: report }
   })
 }

@@ -238,3 +238,50 @@ test "a removed title isn't passed on until it's added again" with scenarios {
     ]
   })
 }
+
+test "if a pass is refused for both reasons, the waiting reader is the one given" with scenarios {
+  lines = three_in_a_row + """
+    copies Brill, 2: Emma
+    borrow Ashford: Emma
+    borrow Ashford: Emma
+    copies Brill, 1: Emma
+    pass Ashford, Cray: Emma
+    borrow Cray: Emma
+    pass Ashford, Cray: Emma
+    return Ashford: Emma
+    return Ashford: Emma
+    pass Cray, Ashford: Emma
+    """
+  report = """
+    Ashford asks to borrow "Emma"
+      1  Ashford > Brill  hinted at 1 hop  has it
+      Borrowed from Brill, 1 hop away. 1 visit, 0 wasted.
+
+    Ashford asks to borrow "Emma"
+      1  Ashford > Brill  hinted at 1 hop  has it
+      Borrowed from Brill, 1 hop away. 1 visit, 0 wasted.
+
+    Ashford can't pass "Emma" to Cray, because Brill has more copies out than it owns.
+
+    Cray asks to borrow "Emma"
+      1  Cray > Brill  hinted at 1 hop  on loan  wasted
+      Out of leads. 1 visit, 1 wasted.
+      Waiting at Brill, number 1 in line.
+
+    Ashford can't pass "Emma" to Cray, because a reader is waiting for it at Brill.
+
+    Ashford returns "Emma" to Brill.
+
+    Ashford returns "Emma" to Brill.
+    Brill lends "Emma" to Cray, which was waiting.
+
+    Cray passes "Emma" to Ashford, on loan from Brill.
+
+    3 requests: 2 found, 0 gave up, 1 out of leads.
+    3 visits, 1 wasted.
+    Loans: 4 made, 3 returned, 0 waiting.
+    Hints of 8,192 bits are 0.0% full at one hop, 0.0% at two and 0.0% at three.
+
+    """
+  expect_report(lines, report)
+}
