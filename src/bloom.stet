@@ -2,38 +2,8 @@
 // match one that wasn't.
 import bitset { BitSet }
 import splitmix
-import unicode
 import xxh
-
-// A title in the form that catalogs compare, which is its plain spelling without case.
-pub type Title { key: Text }
-
-pub Title is Equal
-
-pub fn Title.new(typed: Str) -> Title { Title { key: unicode.name_key(plain_spelling(typed)) } }
-
-// Takes out the differences that pasting brings: zero-width spaces, the kind and amount of white
-// space, and curly quotes.
-pub fn plain_spelling(typed: Str) -> Text {
-  var plain = "", needs_space = false
-  for char in typed.chars {
-    if char == '\u{200b}' { continue }
-    if char.is_space() {
-      needs_space = not plain.is_empty()
-      continue
-    }
-
-    if needs_space { plain += " " }
-    needs_space = false
-    plain.push_char(match char {
-      '‘' | '’' => '\''
-      '“' | '”' => '"'
-      else => char
-    })
-  }
-
-  plain
-}
+import ./titles { Title }
 
 // Hints are meant to be small. Each link keeps six filters, so a large network can run out of
 // memory within these limits.

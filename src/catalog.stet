@@ -1,5 +1,6 @@
 // The titles that one library really holds and its copies of each, with a Bloom filter of them.
-import ./bloom { CountingFilter, Shape, Title }
+import ./bloom { CountingFilter, Shape }
+import ./titles { Title }
 
 pub type Copies = Int where 1 <= it <= 1_000_000
 

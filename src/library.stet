@@ -2,13 +2,14 @@
 // sent, and it acts by returning envelopes for its neighbors.
 part lending, reach
 
-import ./bloom { Shape, Title }
+import ./bloom { Shape }
 import ./catalog { Catalog, Copies, no_hint_is_erased }
 import ./chart { Route, points_to, route_is_a_lead }
 import ./hints { Hops, max_hops }
 import ./neighbors { Edition, Layer, Name, Neighbors }
 import ./queues { Queues }
 import ./search { Answer, Search }
+import ./titles { Title }
 
 // How many times a question is sent before the library that it's for counts as silent.
 pub const tries_per_visit = 3

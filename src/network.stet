@@ -4,12 +4,13 @@
 part exchange
 
 import random
-import ./bloom { Shape, Title }
+import ./bloom { Shape }
 import ./catalog { Confirmation, Copies }
 import ./hints { Hops, max_hops }
 import ./library { Envelope, Library, Objection, SearchId }
 import ./neighbors { Layer, Name }
 import ./search { Search }
+import ./titles { Title }
 
 // If every message were lost, an exchange of hints would never end.
 pub type LossPercent = Int where 0 <= it <= 99

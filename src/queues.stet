@@ -1,6 +1,6 @@
 // A queue of libraries' names for each title.
-import ./bloom { Title }
 import ./neighbors { Name }
+import ./titles { Title }
 
 pub type Queues { by_title: Map<Title, Deque<Name>> = Map() }
 

@@ -1,4 +1,5 @@
-import ./bloom { Shape, Title }
+import ./bloom { Shape }
+import ./titles { Title }
 
 test "a trail shows where the search backed out, and which visits were wasted" {
   // With one bit, any title matches every library that has a book.

@@ -1,8 +1,8 @@
 // The lines of a script, which describes the libraries and what happens to them.
 import unicode
-import ./bloom
 import ./catalog { Copies }
 import ./neighbors { Name }
+import ./titles
 
 // Names and titles are kept as they were typed, for the report.
 pub type Statement =
@@ -91,7 +91,7 @@ fn parse_two_names(text: Str) -> (Name, Name)? {
 fn cut_title(text: Str) -> (Str, Str)? {
   (before, rest) = text.cut(':')
   title = unicode.trim(try rest)
-  if bloom.plain_spelling(title).is_empty() { none } else { (before, title) }
+  if titles.is_missing(title) { none } else { (before, title) }
 }
 
 fn parse_name_and_title(text: Str) -> (Name, Text)? {

@@ -1,12 +1,12 @@
 // One search for one title. It stays with the reading room that began it, and asks one library at
 // a time, so a lost message can neither lose the search nor make a second copy of its budget.
-import ./bloom { Title }
 import ./catalog { Confirmation }
 import ./chart {
   Chart, Prospect, Route, charting_adds_no_lead, has_lead, nearest_prospect, route_is_a_lead,
 }
 import ./hints { Hops }
 import ./neighbors { Lead, Name }
+import ./titles { Title }
 
 // What a library says once it has checked its catalog. `held` means that a copy is free.
 pub type Answer = held(Confirmation) | on_loan(List<Lead>) | not_here(List<Lead>)

@@ -1,10 +1,10 @@
 // Runs a script's lines on a simulated network.
 import unicode
-import ./bloom { Title }
 import ./neighbors { Name }
 import ./network { Network }
 import ./report { Purpose, Report }
 import ./script { Mistake, Statement }
+import ./titles { Title }
 
 pub type Session {
   network: Network,
