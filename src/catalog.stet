@@ -1,11 +1,12 @@
 // The titles that one library really holds and its copies of each, with a Bloom filter of them.
 import ./bloom { CountingFilter, Shape }
+import ./names { Name }
 import ./titles { Title }
 
 pub type Copies = Int where 1 <= it <= 1_000_000
 
 pub type Catalog {
-  pub readonly owner: Text,
+  pub readonly owner: Name,
   pub readonly shape: Shape,
   pub readonly titles: Map<Title, Copies> = Map(),
   pub readonly filter: CountingFilter = CountingFilter(),
@@ -16,7 +17,7 @@ spec fn times_used(bit: Int, titles: [Title], shape: Shape) -> Int {
   titles.sum(title => shape.pattern(title).count(each => each == bit))
 }
 
-pub fn Catalog.new(owner: Str, shape: Shape) -> Catalog { Catalog { owner, shape } }
+pub fn Catalog.new(owner: Name, shape: Shape) -> Catalog { Catalog { owner, shape } }
 
 // How many copies the library owns, whether or not they're on loan.
 pub fn Catalog.copies(self, title: Title) -> Size { @titles.get(title) else 0 }
@@ -66,7 +67,7 @@ pub proof fn no_hint_is_erased(catalog: Catalog, title: Title) {
 
 // Shows that a title was looked up in its holder's catalog and was there. Only this module can
 // create one, so no hint can be passed off as a find.
-pub type Confirmation { pub readonly holder: Text, pub readonly title: Title }
+pub type Confirmation { pub readonly holder: Name, pub readonly title: Title }
 
 pub Confirmation is Equal
 

@@ -1,6 +1,7 @@
 // What a search has learned so far, and where that says to go next.
 import ./hints { Hops, max_hops }
-import ./neighbors { Lead, Name }
+import ./names { Name }
+import ./neighbors { Lead }
 
 // The leads of the reading room and of each library that was visited. One that didn't answer has
 // none, so no route passes through it.

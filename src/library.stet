@@ -6,7 +6,8 @@ import ./bloom { Shape }
 import ./catalog { Catalog, Copies, no_hint_is_erased }
 import ./chart { Route, points_to, route_is_a_lead }
 import ./hints { Hops, max_hops }
-import ./neighbors { Edition, Layer, Name, Neighbors }
+import ./names { Name }
+import ./neighbors { Edition, Layer, Neighbors }
 import ./queues { Queues }
 import ./search { Answer, Search }
 import ./titles { Title }
@@ -86,7 +87,9 @@ pub type Library {
     }
   }
 
-pub fn Library.new(name: Str, shape: Shape) -> Library { Library { catalog: Catalog(name, shape) } }
+pub fn Library.new(name: Name, shape: Shape) -> Library {
+  Library { catalog: Catalog(name, shape) }
+}
 
 pub fn Library.name(self) -> Str { @catalog.owner }
 

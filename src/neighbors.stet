@@ -5,8 +5,7 @@
 import bitset { BitSet }
 import ./bloom
 import ./hints { Filter, Hops, max_hops }
-
-pub type Name = Text
+import ./names { Name }
 
 // Both sides start from version 0, which is empty and is never sent.
 pub data Edition { version: Int = 0, filter: Filter = Frozen.of(BitSet.new()) }

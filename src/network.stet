@@ -8,7 +8,8 @@ import ./bloom { Shape }
 import ./catalog { Confirmation, Copies }
 import ./hints { Hops, max_hops }
 import ./library { Envelope, Library, Objection, SearchId }
-import ./neighbors { Layer, Name }
+import ./names { Name }
+import ./neighbors { Layer }
 import ./search { Search }
 import ./titles { Title }
 

@@ -1,5 +1,5 @@
 // A queue of libraries' names for each title.
-import ./neighbors { Name }
+import ./names { Name }
 import ./titles { Title }
 
 pub type Queues { by_title: Map<Title, Deque<Name>> = Map() }

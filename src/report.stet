@@ -3,7 +3,7 @@ import printf
 import unicode
 import ./chart { Route }
 import ./hints { Hops }
-import ./neighbors { Name }
+import ./names { Name }
 import ./network { Booking, Handover, Network }
 import ./search { Search, Visit }
 

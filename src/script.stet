@@ -1,7 +1,7 @@
 // The lines of a script, which describes the libraries and what happens to them.
 import unicode
 import ./catalog { Copies }
-import ./neighbors { Name }
+import ./names { Name }
 import ./titles
 
 // Names and titles are kept as they were typed, for the report.

@@ -5,7 +5,8 @@ import ./chart {
   Chart, Prospect, Route, charting_adds_no_lead, has_lead, nearest_prospect, route_is_a_lead,
 }
 import ./hints { Hops }
-import ./neighbors { Lead, Name }
+import ./names { Name }
+import ./neighbors { Lead }
 import ./titles { Title }
 
 // What a library says once it has checked its catalog. `held` means that a copy is free.

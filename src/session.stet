@@ -1,6 +1,5 @@
 // Runs a script's lines on a simulated network.
-import unicode
-import ./neighbors { Name }
+import ./names { Name, Names }
 import ./network { Network }
 import ./report { Purpose, Report }
 import ./script { Mistake, Statement }
@@ -8,8 +7,7 @@ import ./titles { Title }
 
 pub type Session {
   network: Network,
-  // Each library's name as it was declared, by its form with the accents built in.
-  names: Map<Text, Name> = Map(),
+  names: Names = Names(),
   budget: Size,
   are_hints_paused: Bool = false,
   report: Report = Report(),
@@ -31,9 +29,7 @@ pub fn Session.finish(edit self) -> Text {
 fn Session.run(edit self, statement: Statement) {
   match statement {
     :library(name) => {
-      key = unicode.nfc(name)
-      if @names.has(key) { fail Mistake { message: "\"{name}\" is declared twice" } }
-      @names[key] = name
+      if not @names.declare(name) { fail Mistake { message: "\"{name}\" is declared twice" } }
       @network.add_library(name)
     }
     :link(typed_first, typed_second) => {
@@ -129,8 +125,7 @@ fn Session.catch_up(edit self) {
   if not @are_hints_paused { @network.exchange_hints() }
 }
 
-// The network and the report only know a name as it was declared.
 fn Session.declared_name(self, typed: Str) -> Name {
-  @names.get(unicode.nfc(typed))
+  @names.look_up(typed)
     else fail Mistake { message: "there's no library called \"{typed}\" above this line" }
 }

@@ -2,6 +2,7 @@
 // follows README.md and NOTES.md. It has no messages, editions or counting filters, and it really
 // does spread hints after each line. All that it shares with the program is a title's bits.
 import random
+import unicode
 import ./bloom { Shape }
 
 // The bits at one, two and three hops.
