@@ -4,16 +4,21 @@ import ./catalog { Copies }
 import ./names { Name }
 import ./titles
 
+// What a line of the form `KEYWORD NAME: TITLE` does.
+pub table Action | keyword: Str {
+  add            | "add"
+  remove         | "remove"
+  find           | "find"
+  borrow         | "borrow"
+  return_copy    | "return"
+}
+
 // Names and titles are kept as they were typed, for the report.
 pub type Statement =
   | library(Name)
   | link(Name, Name)
-  | add(Name, title: Text)
+  | book(Action, Name, title: Text)
   | copies(Name, Copies, title: Text)
-  | remove(Name, title: Text)
-  | find(Name, title: Text)
-  | borrow(Name, title: Text)
-  | return_copy(Name, title: Text)
   | pass(from: Name, to: Name, title: Text)
   | offline(Name)
   | online(Name)
@@ -31,6 +36,11 @@ pub fn parse(line: [u8]) -> Statement? {
 
   keyword = text.words().first() else panic("a line that isn't blank has a word")
   rest = unicode.trim(text[keyword.size..])
+  if Action.all.first_where(each => each.keyword == keyword) is some(action) {
+    (name, title) = parse_name_and_title(rest) else fail expected("{keyword} NAME: TITLE")
+    return :book(action, name, title)
+  }
+
   match keyword {
     "library" => :library(
       parse_name(rest) else fail expected("library NAME, with no comma or colon in the name")
@@ -39,28 +49,8 @@ pub fn parse(line: [u8]) -> Statement? {
       (first, second) = parse_two_names(rest) else fail expected("link NAME, NAME")
       :link(first, second)
     }
-    "add" => {
-      (name, title) = parse_name_and_title(rest) else fail expected("add NAME: TITLE")
-      :add(name, title)
-    }
     "copies" =>
       parse_copies(rest) else fail expected("copies NAME, COUNT: TITLE, with 1 to 1000000 copies")
-    "remove" => {
-      (name, title) = parse_name_and_title(rest) else fail expected("remove NAME: TITLE")
-      :remove(name, title)
-    }
-    "find" => {
-      (name, title) = parse_name_and_title(rest) else fail expected("find NAME: TITLE")
-      :find(name, title)
-    }
-    "borrow" => {
-      (name, title) = parse_name_and_title(rest) else fail expected("borrow NAME: TITLE")
-      :borrow(name, title)
-    }
-    "return" => {
-      (name, title) = parse_name_and_title(rest) else fail expected("return NAME: TITLE")
-      :return_copy(name, title)
-    }
     "pass" => parse_pass(rest) else fail expected("pass FROM, TO: TITLE")
     "offline" => :offline(parse_name(rest) else fail expected("offline NAME"))
     "online" => :online(parse_name(rest) else fail expected("online NAME"))

@@ -1,14 +1,14 @@
 test "each kind of line" {
   expect parse("library Little Snoring") == :library("Little Snoring")
   expect parse("  link\tLittle Snoring ,Brill ") == :link("Little Snoring", "Brill")
-  expect parse("add Brill: 2001: A Space Odyssey") == :add("Brill", "2001: A Space Odyssey")
+  expect parse("add Brill: 2001: A Space Odyssey") == :book(:add, "Brill", "2001: A Space Odyssey")
   expect parse("copies Brill,1:Eats, Shoots") == :copies("Brill", 1, "Eats, Shoots")
   expect parse("copies Old Brill , 1000000 : Dune: II")
     == :copies("Old Brill", 1_000_000, "Dune: II")
-  expect parse("remove Brill:Eats, Shoots #2") == :remove("Brill", "Eats, Shoots #2")
-  expect parse("find Brill: Emma") == :find("Brill", "Emma")
-  expect parse("borrow Brill: Emma") == :borrow("Brill", "Emma")
-  expect parse("return Brill: Emma") == :return_copy("Brill", "Emma")
+  expect parse("remove Brill:Eats, Shoots #2") == :book(:remove, "Brill", "Eats, Shoots #2")
+  expect parse("find Brill: Emma") == :book(:find, "Brill", "Emma")
+  expect parse("borrow Brill: Emma") == :book(:borrow, "Brill", "Emma")
+  expect parse("return Brill: Emma") == :book(:return_copy, "Brill", "Emma")
   expect parse("pass Old Brill ,Cray : Dune: I, II") == :pass("Old Brill", "Cray", "Dune: I, II")
   expect parse("offline Brill") == :offline("Brill")
   expect parse("online Brill") == :online("Brill")

@@ -41,7 +41,7 @@ fn Session.run(edit self, statement: Statement) {
 
       @network.link(first, second)
     }
-    :add(typed, title) => {
+    :book(:add, typed, title) => {
       name = @declared_name(typed)
       @network.add_title(name, Title(title))
     }
@@ -49,22 +49,22 @@ fn Session.run(edit self, statement: Statement) {
       name = @declared_name(typed)
       @report.add_served(name, title, @network.set_copies(name, Title(title), copies))
     }
-    :remove(typed, title) => {
+    :book(:remove, typed, title) => {
       name = @declared_name(typed)
       canceled = @network.remove_title(name, Title(title))
         else fail Mistake { message: "\"{name}\" doesn't hold \"{title}\"" }
 
       @report.add_canceled(name, title, canceled)
     }
-    :find(typed, title) => {
+    :book(:find, typed, title) => {
       name = @declared_name(typed)
       @request(:find, name, title)
     }
-    :borrow(typed, title) => {
+    :book(:borrow, typed, title) => {
       name = @declared_name(typed)
       @request(:borrow, name, title)
     }
-    :return_copy(typed, title) => {
+    :book(:return_copy, typed, title) => {
       name = @declared_name(typed)
       if @network.return_copy(name, Title(title)) is some((lender, served)) {
         @report.add_return(name, title, lender)

@@ -48,20 +48,20 @@ fn Model.run(edit self, statement: Statement) {
     :link(first, second) => for pair in [(first, second), (second, first)] {
       if not @heard.has(pair) { @heard[pair] = no_layers() }
     }
-    :add(name, title) => _ = @holdings.get_or_insert((name, book_of(title)), 1)
+    :book(:add, name, title) => _ = @holdings.get_or_insert((name, book_of(title)), 1)
     :copies(name, copies, title) => {
       @holdings[(name, book_of(title))] = copies
       @serve(name, title)
     }
-    :remove(name, title) => {
+    :book(:remove, name, title) => {
       @holdings.swap_remove((name, book_of(title)))
       while @end_longest_wait(name, title) is some(wait) {
         @lines.push("{name} cancels {wait.room}'s wait for \"{title}\".")
       }
     }
-    :find(name, title) => @request(name, title, is_borrow: false)
-    :borrow(name, title) => @request(name, title, is_borrow: true)
-    :return_copy(name, title) => @return_copy(name, title)
+    :book(:find, name, title) => @request(name, title, is_borrow: false)
+    :book(:borrow, name, title) => @request(name, title, is_borrow: true)
+    :book(:return_copy, name, title) => @return_copy(name, title)
     :pass(from, to, title) => @pass(from, to, title)
     :offline(name) => @closed.add(name)
     :online(name) => @closed.swap_remove(name)
@@ -329,12 +329,12 @@ fn draw_script(seed: Int) -> List<Statement> {
       0..=2 => if name != other { statements.push(:link(name, other)) }
       3..=5 => {
         held.add((name, title.lower_ascii()))
-        statements.push(:add(name, title))
+        statements.push(:book(:add, name, title))
       }
       6..=7 => if not held.is_empty() {
         (holder, book) = pick(edit rng, held.keys())
         held.swap_remove((holder, book))
-        statements.push(:remove(holder, book))
+        statements.push(:book(:remove, holder, book))
       }
       8..=9 => {
         closed.add(name)
@@ -348,7 +348,7 @@ fn draw_script(seed: Int) -> List<Statement> {
       12 => statements.push(:budget(rng.below(8)))
       13..=14 => statements.push(:pause_hints)
       15..=16 => statements.push(:resume_hints)
-      else => statements.push(:find(name, title))
+      else => statements.push(:book(:find, name, title))
     }
   }
 
@@ -362,17 +362,17 @@ fn draw_lending_script(seed: Int) -> List<Statement> {
   for statement in draw_script(seed) {
     statements.push(statement)
     if statement is :library(name) { names.push(name) }
-    if statement is :add(name, title) { added.push((name, title)) }
-    if statement is not :find(_, _) or added.is_empty() { continue }
+    if statement is :book(:add, name, title) { added.push((name, title)) }
+    if statement is not :book(:find, _, _) or added.is_empty() { continue }
 
     (holder, title) = pick(edit rng, added)
     for _ in 0..rng.below(6) {
       name = pick(edit rng, names + [holder])
       statements.push(match rng.below(10) {
-        0 => :find(name, title)
+        0 => :book(:find, name, title)
         1 => :copies(holder, 1 + rng.below(3), title)
-        2..=4 => :return_copy(name, title)
-        else => :borrow(name, title)
+        2..=4 => :book(:return_copy, name, title)
+        else => :book(:borrow, name, title)
       })
 
       if rng.below(3) == 0 {
@@ -393,12 +393,12 @@ fn line_of(statement: Statement) -> Text {
   match statement {
     :library(name) => "library {name}"
     :link(first, second) => "link {first}, {second}"
-    :add(name, title) => "add {name}: {title}"
+    :book(:add, name, title) => "add {name}: {title}"
     :copies(name, copies, title) => "copies {name}, {copies}: {title}"
-    :remove(name, title) => "remove {name}: {title}"
-    :find(name, title) => "find {name}: {title}"
-    :borrow(name, title) => "borrow {name}: {title}"
-    :return_copy(name, title) => "return {name}: {title}"
+    :book(:remove, name, title) => "remove {name}: {title}"
+    :book(:find, name, title) => "find {name}: {title}"
+    :book(:borrow, name, title) => "borrow {name}: {title}"
+    :book(:return_copy, name, title) => "return {name}: {title}"
     :pass(from, to, title) => "pass {from}, {to}: {title}"
     :offline(name) => "offline {name}"
     :online(name) => "online {name}"
@@ -451,12 +451,8 @@ test "all spellings of a title are one book, and each line is reported in its ow
   var rng = random.new(seed), statements = List<Statement>()
   for statement in draw_lending_script(seed) {
     statements.push(match statement {
-      :add(name, title) => :add(name, pasted(title, edit rng))
+      :book(action, name, title) => :book(action, name, pasted(title, edit rng))
       :copies(name, copies, title) => :copies(name, copies, pasted(title, edit rng))
-      :remove(name, title) => :remove(name, pasted(title, edit rng))
-      :find(name, title) => :find(name, pasted(title, edit rng))
-      :borrow(name, title) => :borrow(name, pasted(title, edit rng))
-      :return_copy(name, title) => :return_copy(name, pasted(title, edit rng))
       :pass(from, to, title) => :pass(from, to, pasted(title, edit rng))
       else => statement
     })
@@ -484,12 +480,8 @@ fn report_with_accents(seed: Int, declared: Str, used: [Text]) -> Text {
     session.run_line(line_of(match statement {
       :library(name) => :library(declared + name)
       :link(name, other) => :link(first + name, second + other)
-      :add(name, title) => :add(first + name, title)
+      :book(action, name, title) => :book(action, first + name, title)
       :copies(name, copies, title) => :copies(first + name, copies, title)
-      :remove(name, title) => :remove(first + name, title)
-      :find(name, title) => :find(first + name, title)
-      :borrow(name, title) => :borrow(first + name, title)
-      :return_copy(name, title) => :return_copy(first + name, title)
       :pass(from, to, title) => :pass(first + from, second + to, title)
       :offline(name) => :offline(first + name)
       :online(name) => :online(first + name)
@@ -532,9 +524,9 @@ fn expect_same_with_repeats(seed: Int, has_loans: Bool = false) {
   for statement in statements {
     repeated.push(statement)
     match statement {
-      :library(_) | :remove(_, _) => last_change = none
-      :return_copy(_, _) | :pass(_, _, _) => {}
-      :find(_, _) | :borrow(_, _) => if last_change is some(change) { repeated.push(change) }
+      :library(_) | :book(:remove, _, _) => last_change = none
+      :book(:return_copy, _, _) | :pass(_, _, _) => {}
+      :book(:find | :borrow, _, _) => if last_change is some(change) { repeated.push(change) }
       else => last_change = statement
     }
   }
@@ -607,7 +599,7 @@ test "no line but a pause makes work for a library that's further off than it ha
 
     near: Set<Text> = match statement {
       :pause_hints => continue
-      :find(home, _) | :borrow(home, _) =>
+      :book(:find | :borrow, home, _) =>
         model.libraries_within(hops_searched(model.lines[printed..]), home)
       :link(first, second) => Set.of([first, second])
 
