@@ -26,6 +26,20 @@ pub type Statement =
   | pause_hints
   | resume_hints
 
+// Replaces the name of each library that a statement refers to, from left to right. A declaration
+// refers to none.
+pub fn Statement.replace_names<E>(edit self, replacement: fn(Str) -> Name fails E) {
+  match edit self {
+    :book(_, name, _) | :copies(name, _, _) | :offline(name) | :online(name) =>
+      name = replacement(name)
+    :link(first, second) | :pass(first, second, _) => {
+      first = replacement(first)
+      second = replacement(second)
+    }
+    :library(_) | :budget(_) | :pause_hints | :resume_hints => {}
+  }
+}
+
 // What's wrong with a line, in words for whoever wrote it.
 pub data Mistake { message: Text }
 

@@ -16,7 +16,9 @@ pub type Session {
 pub fn Session.new(take network: Network, budget: Size) -> Session { Session { network, budget } }
 
 pub fn Session.run_line(edit self, line: [u8]) {
-  if script.parse(line) is some(statement) { @run(statement) }
+  var statement = script.parse(line) else return
+  statement.replace_names(typed => @declared_name(typed))
+  @run(statement)
   @report.end_paragraph()
 }
 
@@ -26,46 +28,30 @@ pub fn Session.finish(edit self) -> Text {
   @report.finish(@network)
 }
 
+// Runs a statement whose names are spelled as they were declared.
 fn Session.run(edit self, statement: Statement) {
   match statement {
     :library(name) => {
       if not @names.declare(name) { fail Mistake { message: "\"{name}\" is declared twice" } }
       @network.add_library(name)
     }
-    :link(typed_first, typed_second) => {
-      first = @declared_name(typed_first)
-      second = @declared_name(typed_second)
+    :link(first, second) => {
       if first == second {
         fail Mistake { message: "\"{first}\" can't be its own neighbor" }
       }
 
       @network.link(first, second)
     }
-    :book(:add, typed, title) => {
-      name = @declared_name(typed)
-      @network.add_title(name, Title(title))
-    }
-    :copies(typed, copies, title) => {
-      name = @declared_name(typed)
-      @report.add_served(name, title, @network.set_copies(name, Title(title), copies))
-    }
-    :book(:remove, typed, title) => {
-      name = @declared_name(typed)
+    :book(:add, name, title) => @network.add_title(name, Title(title))
+    :book(:remove, name, title) => {
       canceled = @network.remove_title(name, Title(title))
         else fail Mistake { message: "\"{name}\" doesn't hold \"{title}\"" }
 
       @report.add_canceled(name, title, canceled)
     }
-    :book(:find, typed, title) => {
-      name = @declared_name(typed)
-      @request(:find, name, title)
-    }
-    :book(:borrow, typed, title) => {
-      name = @declared_name(typed)
-      @request(:borrow, name, title)
-    }
-    :book(:return_copy, typed, title) => {
-      name = @declared_name(typed)
+    :book(:find, name, title) => @request(:find, name, title)
+    :book(:borrow, name, title) => @request(:borrow, name, title)
+    :book(:return_copy, name, title) => {
       if @network.return_copy(name, Title(title)) is some((lender, served)) {
         @report.add_return(name, title, lender)
         @report.add_served(lender, title, served)
@@ -73,24 +59,20 @@ fn Session.run(edit self, statement: Statement) {
         @report.add_no_loan(name, title)
       }
     }
-    :pass(typed_from, typed_to, title) => {
-      from = @declared_name(typed_from)
-      to = @declared_name(typed_to)
+    :copies(name, copies, title) =>
+      @report.add_served(name, title, @network.set_copies(name, Title(title), copies))
+    :pass(from, to, title) => {
       if from == to {
         fail Mistake { message: "\"{from}\" can't pass a book to itself" }
       }
 
       @report.add_pass(from, to, title, @network.pass_copy(from, to, Title(title)))
     }
-    :offline(typed) => {
-      name = @declared_name(typed)
+    :offline(name) => {
       if not @are_hints_paused { @network.exchange_hints_around(name) }
       @network.take_offline(name)
     }
-    :online(typed) => {
-      name = @declared_name(typed)
-      @network.bring_online(name)
-    }
+    :online(name) => @network.bring_online(name)
     :budget(visits) => @budget = visits
     :pause_hints => {
       @catch_up()
