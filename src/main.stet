@@ -34,13 +34,13 @@ fn main() -> u8 {
   shape = Shape { bits: options.bits, hashes: options.hashes }
   var session = Session(Network(shape, options.loss, options.seed), options.budget)
 
+  // The reader gives the script a piece at a time, so that it's never all in memory.
   var line_number = 0
-  io.reader_or_stdin(options.file?.path()).each_line(lines => {
-    // The reader ends a line at LF or CR LF. Any CR that it leaves ends one too.
-    for line in lines.split('\r') {
+  io.reader_or_stdin(options.file?.path()).each_line(piece => {
+    script.each_line(piece, line => {
       line_number += 1
       session.run_line(line)
-    }
+    })
   }) catch e {
     return match e {
       Mistake(mistake) => report_error(1, "line {line_number}: {mistake.message}")

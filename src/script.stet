@@ -43,6 +43,20 @@ pub fn Statement.replace_names<E>(edit self, replacement: fn(Str) -> Name fails 
 // What's wrong with a line, in words for whoever wrote it.
 pub data Mistake { message: Text }
 
+const line_breaks = ascii_set("\r\n")
+
+// Splits text at each LF, CR or CR LF, and passes on the lines. What follows the last ending is a
+// line too, even if it's empty.
+pub fn each_line<E>(text: [u8], handle: fn([u8]) fails E) {
+  var rest = text
+  while rest.find_in(line_breaks) is some(end) {
+    handle(rest[..end])
+    rest = rest[end..].strip_prefix("\r\n") else rest[end + 1..]
+  }
+
+  handle(rest)
+}
+
 // Returns none for a blank line or a comment.
 pub fn parse(line: [u8]) -> Statement? {
   text = unicode.trim(line.utf8() else fail Mistake { message: "the line isn't UTF-8" })

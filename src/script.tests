@@ -1,3 +1,15 @@
+fn lines_of(text: Str) -> List<Text> {
+  var lines = List<Text>()
+  each_line(text, line => lines.push(line.utf8_lossy()))
+  lines
+}
+
+test "a line ends in LF, CR or CR LF" {
+  expect lines_of("a\nb\rc\r\nd") == ["a", "b", "c", "d"]
+  expect lines_of("a\r\r\nb\n\rc\r") == ["a", "", "b", "", "c", ""]
+  expect lines_of("") == [""]
+}
+
 test "each kind of line" {
   expect parse("library Little Snoring") == :library("Little Snoring")
   expect parse("  link\tLittle Snoring ,Brill ") == :link("Little Snoring", "Brill")

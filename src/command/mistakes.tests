@@ -109,9 +109,9 @@ test "a damaged script gives a report or a mistake" (position: u16, new_byte: u8
   if new_byte is some(byte) { input[index] = byte } else { input.truncate(index) }
 
   var session = Session(Network(Shape { bits: 8, hashes: 2 }, 20, position), 4)
-  for line in input.split('\n') {
+  script.each_line(input, line => {
     session.run_line(line) catch Mistake(_) {}
-  }
+  })
 
   expect session.finish().contains("request")
 }
