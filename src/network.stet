@@ -1,7 +1,10 @@
-// A simulated network of libraries. It carries envelopes between neighbors in a random order, loses
-// some, and drops those to or from a library that's offline. Books go by van, which reaches any
-// library, and never loses or repeats a delivery.
-part exchange, van
+// A simulated network of libraries: its state, what's always true of that, and the changes that a
+// script makes to it. Each of its other jobs is a part:
+// - post carries envelopes between neighbors.
+// - exchange decides which hints are posted, and when.
+// - requests runs searches.
+// - van moves books.
+part exchange, post, requests, van
 
 import random
 import ./bloom { Shape }
@@ -12,9 +15,6 @@ import ./names { Name }
 import ./neighbors { Layer }
 import ./search { Search }
 import ./titles { Title }
-
-// If every message were lost, an exchange of hints would never end.
-pub type LossPercent = Int where 0 <= it <= 99
 
 pub type Network {
   pub readonly shape: Shape,
@@ -67,85 +67,6 @@ spec fn has_same_layout(now: Map<Name, Library>, before: Map<Name, Library>) -> 
       and identical(library.catalog, was.catalog)
       and identical(library.loans, was.loans)
       and every other, _ in was.neighbors.by_name { library.neighbors.by_name.has(other) }
-  }
-}
-
-// Whether hints are an edition that their sender made, or an acknowledgment is of one that it
-// heard. That stays true however late they arrive.
-spec fn is_genuine(envelope: Envelope, libraries: Map<Name, Library>) -> Bool {
-  match envelope.message {
-    :hints(hops, edition) => envelope.stops.size == 2
-      and side(libraries, envelope.stops[0], envelope.stops[1], hops) is some(giving)
-      and edition.is_up_to(giving.told)
-    :got_hints(hops, version) => envelope.stops.size == 2
-      and side(libraries, envelope.stops[0], envelope.stops[1], hops) is some(hearing)
-      and version <= hearing.heard.version
-    :question(_, _) | :answer(_, _) => true
-  }
-}
-
-// Whether the library that a confirmation names really has a free copy of its title.
-spec fn is_free(confirmation: Confirmation, libraries: Map<Name, Library>) -> Bool {
-  libraries.get(confirmation.holder) is some(holder) and holder.has_free_copy(confirmation.title)
-}
-
-spec fn is_on_loan(name: Name, title: Title, libraries: Map<Name, Library>) -> Bool {
-  libraries.get(name) is some(holder) and holder.has_all_on_loan(title)
-}
-
-// What was true of a copy stays true while catalogs and loans don't change.
-proof fn same_copies(now: Map<Name, Library>, before: Map<Name, Library>) {
-  require has_same_layout(now, before)
-  claim every confirmation: Confirmation {
-    if is_free(confirmation, before) { is_free(confirmation, now) }
-  }
-
-  claim every name: Name, title: Title {
-    if is_on_loan(name, title, before) { is_on_loan(name, title, now) }
-  }
-}
-
-// Whether a question or an answer belongs to this search, and shows no copy that isn't there.
-spec fn is_truthful(
-  envelope: Envelope,
-  home: Name,
-  id: SearchId,
-  title: Title,
-  libraries: Map<Name, Library>,
-) -> Bool {
-  match envelope.message {
-    :question(asker, asked) => envelope.stops[0] == home and asker == id and asked == title
-    :answer(asker, answer) => envelope.stops[envelope.stops.size - 1] == home
-      and asker == id
-      and (if answer is :held(confirmation) { is_free(confirmation, libraries) })
-      and if answer is :on_loan(_) { is_on_loan(envelope.stops[0], title, libraries) }
-    :hints(_, _) | :got_hints(_, _) => true
-  }
-}
-
-spec fn Network.carries_no_false_find(self, home: Name, id: SearchId, title: Title) -> Bool {
-  every envelope in @in_flight { is_truthful(envelope, home, id, title, @libraries) }
-}
-
-// Whether a reading room has a search for this title with this budget, and no false find for it.
-spec fn Network.has_search(self, home: Name, id: SearchId, title: Title, budget: Size) -> Bool {
-  @libraries.get(home) is some(library)
-    and library.search(id) is some(search)
-    and search.home == home
-    and search.title == title
-    and search.budget == budget
-    and (if search.status is :found(_, confirmation) { is_free(confirmation, @libraries) })
-    and if search.first_on_loan is some(name) { is_on_loan(name, title, @libraries) }
-}
-
-// Whether what has happened since `before` has kept the search that's under way, and brought it no
-// false find.
-spec fn Network.is_faithful_to(self, before: Network) -> Bool {
-  every home: Name, id: SearchId, title: Title, budget: Size {
-    if before.carries_no_false_find(home, id, title)
-        and before.has_search(home, id, title, budget) {
-      @carries_no_false_find(home, id, title) and @has_search(home, id, title, budget)
-    }
   }
 }
 
@@ -211,167 +132,4 @@ pub fn Network.bring_online(edit self, name: Name) {
   }
 
   @offline.swap_remove(name)
-}
-
-// Runs a search, which goes as it would after a whole exchange of hints, unless those are paused.
-//
-// Most books are near, and a search reads no layer past the one that leads it to its book. So it's
-// tried with just the first layer up to date. If it has to look further, the try is forgotten, and
-// it runs again with one more layer, losing the same messages.
-pub fn Network.search(
-  edit self,
-  home: Name,
-  title: Title,
-  budget: Size,
-  are_hints_paused: Bool = false,
-) -> Search {
-  claim result.home == home and result.title == title and result.budget == budget
-  claim result.status is not :asking(_) and has_same_layout(@libraries, old @libraries)
-
-  // Nobody is sent to a library that has no free copy, or told to wait at one that has.
-  claim if result.status is :found(route, _) {
-    @libraries.get(route.library) is some(holder)
-      and holder.catalog.titles.has(title)
-      and holder.has_free_copy(title)
-  }
-
-  claim if result.first_on_loan is some(name) { is_on_loan(name, title, @libraries) }
-
-  // Old hints play no part in the search that counts.
-  claim are_hints_paused or has_looked_no_further(result, depth(@behind, home))
-
-  if are_hints_paused { return @run_search(home, title, budget) }
-
-  luck = copy @search_rng
-  var layers: Depth = 1
-  loop {
-    invariant has_same_layout(@libraries, old @libraries)
-
-    @catch_up(home, layers)
-    ended = @run_search(home, title, budget)
-    if has_looked_no_further(ended, depth(@behind, home)) { return ended }
-
-    @search_rng = luck
-    layers = depth(@behind, home) + 1
-  }
-}
-
-// Whether a search would have gone the same way whatever was hinted beyond `hops` hops.
-fn has_looked_no_further(ended: Search, hops: Depth) -> Bool {
-  hops == max_hops
-    or (ended.status is :found(_, _) and ended.trail.all(visit => visit.hinted <= hops))
-}
-
-// Runs a search to its end. Its wait for an answer runs out once nothing is left in flight.
-fn Network.run_search(edit self, home: Name, title: Title, budget: Size) -> Search {
-  require @is_online(home), @in_flight.is_empty()
-  claim result.home == home and result.title == title and result.budget == budget
-  claim result.status is not :asking(_) and has_same_layout(@libraries, old @libraries)
-
-  // Nobody is sent to a library that has no free copy, or told to wait at one that has.
-  claim if result.status is :found(route, _) {
-    @libraries.get(route.library) is some(holder)
-      and holder.catalog.titles.has(title)
-      and holder.has_free_copy(title)
-  }
-
-  claim if result.first_on_loan is some(name) { is_on_loan(name, title, @libraries) }
-
-  (id, question) = @libraries[home].begin_search(title, budget)
-  prove @has_search(home, id, title, budget)
-  @send(question)
-  loop {
-    invariant has_same_layout(@libraries, old @libraries)
-    invariant @carries_no_false_find(home, id, title) and @has_search(home, id, title, budget)
-
-    @deliver_all()
-    prove @has_search(home, id, title, budget)
-    if @libraries[home].collect(id) is some(ended) { return ended }
-
-    prove @carries_no_false_find(home, id, title) and @has_search(home, id, title, budget)
-    @time_out(home, id)
-  }
-}
-
-fn Network.time_out(edit self, home: Name, id: SearchId) {
-  claim has_same_layout(@libraries, old @libraries)
-  claim every title: Title, budget: Size {
-    if (old self).carries_no_false_find(home, id, title)
-        and (old self).has_search(home, id, title, budget) {
-      @carries_no_false_find(home, id, title) and @has_search(home, id, title, budget)
-    }
-  }
-
-  question = @libraries[home].time_out(id)
-  proof same_copies(@libraries, old @libraries)
-  prove every title: Title, budget: Size {
-    if (old self).has_search(home, id, title, budget) { @has_search(home, id, title, budget) }
-  }
-
-  prove every title: Title, budget: Size {
-    if @has_search(home, id, title, budget) and question is some(next) {
-      is_truthful(next, home, id, title, @libraries)
-    }
-  }
-
-  @send(question)
-}
-
-fn Network.send(edit self, take outgoing: Envelope?) {
-  proved require if outgoing is some(envelope) { is_genuine(envelope, @libraries) }
-  claim identical(@libraries, old @libraries)
-  claim identical(@in_flight, old @in_flight)
-    or (old outgoing is some(envelope) and identical(@in_flight, old @in_flight + [envelope]))
-
-  envelope = take outgoing else return
-  if not @libraries[envelope.sender()].neighbors.by_name.has(envelope.recipient()) {
-    panic("a library only sends to its neighbors")
-  }
-
-  draw = match envelope.message {
-    :hints(_, _) | :got_hints(_, _) => @rng.below(100)
-    :question(_, _) | :answer(_, _) => @search_rng.below(100)
-  }
-
-  if draw >= @loss { @in_flight.push(envelope) }
-}
-
-fn Network.deliver_all(edit self) {
-  claim @shape == old @shape and has_same_layout(@libraries, old @libraries)
-  claim @is_faithful_to(old self) and @has_lost_no_ground(old self)
-
-  while not @in_flight.is_empty() { @deliver_one() }
-}
-
-fn Network.deliver_one(edit self) {
-  claim has_same_layout(@libraries, old @libraries)
-  claim @is_faithful_to(old self) and @has_lost_no_ground(old self)
-
-  envelope = @in_flight.swap_remove(@rng.below(@in_flight.size))
-  recipient: Name = envelope.recipient()
-  if not @is_online(recipient) or not @is_online(envelope.sender()) { return }
-  spec arrived = envelope
-  spec before = old self
-  reply = @libraries[recipient].receive(envelope)
-  proof same_copies(@libraries, before.libraries)
-  prove every home: Name, id: SearchId, title: Title, budget: Size {
-    if is_truthful(arrived, home, id, title, before.libraries)
-        and before.has_search(home, id, title, budget)
-        and reply is some(next) {
-      is_truthful(next, home, id, title, @libraries)
-    }
-  } by {
-    cases arrived.is_at_end()
-  }
-
-  prove every home: Name, id: SearchId, title: Title, budget: Size {
-    if is_truthful(arrived, home, id, title, before.libraries)
-        and before.has_search(home, id, title, budget) {
-      @has_search(home, id, title, budget)
-    }
-  } by {
-    cases arrived.is_at_end()
-  }
-
-  @send(reply)
 }
