@@ -175,11 +175,11 @@ pub fn Network.exchange_hints(edit self) {
   }
 
   // It can't get there by closing a library, cutting a link or changing a catalog.
-  claim identical(@offline, old @offline) and has_same_layout(@libraries, old @libraries)
+  claim identical(@offline, old @offline) and keeps_books_and_links(@libraries, old @libraries)
 
   names = @behind.keys()
   for done, name in names {
-    invariant has_same_layout(@libraries, old @libraries) and @has_lost_no_ground(old self)
+    invariant keeps_books_and_links(@libraries, old @libraries) and @has_lost_no_ground(old self)
     invariant every other in names[..done] { depth(@behind, other) == max_hops }
 
     @catch_up(name, max_hops)
@@ -196,12 +196,12 @@ pub fn Network.exchange_hints_around(edit self, name: Name) {
     }
   }
 
-  claim identical(@offline, old @offline) and has_same_layout(@libraries, old @libraries)
+  claim identical(@offline, old @offline) and keeps_books_and_links(@libraries, old @libraries)
 
   if not @is_online(name) { return }
   neighbors = @online_neighbors(name)
   for done, neighbor in neighbors {
-    invariant has_same_layout(@libraries, old @libraries) and @has_lost_no_ground(old self)
+    invariant keeps_books_and_links(@libraries, old @libraries) and @has_lost_no_ground(old self)
     invariant every other in neighbors[..done] { depth(@behind, other) == max_hops }
 
     @catch_up(neighbor, max_hops)
@@ -219,14 +219,14 @@ fn Network.catch_up(edit self, name: Name, layers: Depth) {
   }
 
   claim depth(@behind, name) >= layers and @has_lost_no_ground(old self)
-  claim has_same_layout(@libraries, old @libraries)
+  claim keeps_books_and_links(@libraries, old @libraries)
 
   if depth(@behind, name) >= layers { return }
   @catch_up(name, layers - 1)
   if @is_online(name) {
     givers = @online_neighbors(name)
     for done, giver in givers {
-      invariant has_same_layout(@libraries, old @libraries) and @has_lost_no_ground(old self)
+      invariant keeps_books_and_links(@libraries, old @libraries) and @has_lost_no_ground(old self)
       invariant depth(@behind, name) >= layers - 1
       invariant every other: Name {
         depth(@behind, other) <= max(depth(old @behind, other), layers - 1)
@@ -246,11 +246,11 @@ fn Network.catch_up(edit self, name: Name, layers: Depth) {
 
 // Has `giver` send one layer of its hints until that's acknowledged.
 fn Network.carry_hints(edit self, giver: Name, hearer: Name, hops: Hops) {
-  claim has_same_layout(@libraries, old @libraries) and @has_lost_no_ground(old self)
+  claim keeps_books_and_links(@libraries, old @libraries) and @has_lost_no_ground(old self)
   claim depth(@behind, giver) < hops - 1 or is_settled(@behind, @libraries, giver, hearer, hops)
 
   while @libraries[giver].share_hints(hearer, hops) is some(envelope) {
-    invariant has_same_layout(@libraries, old @libraries) and @has_lost_no_ground(old self)
+    invariant keeps_books_and_links(@libraries, old @libraries) and @has_lost_no_ground(old self)
 
     @send(envelope)
     @deliver_all()

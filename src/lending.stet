@@ -75,8 +75,8 @@ fn Loans.serve_waiting(edit self, title: Title, owned: Size) -> List<Name> {
   served
 }
 
-// Lends `room` a copy, or if none is free, returns its number in line. Another search may have
-// taken the copy that this one found, so the shelf is checked again.
+// Lends `room` a copy, or if none is free, returns its number on the list. Another search may
+// have taken the copy that this one found, so the shelf is checked again.
 pub fn Library.lend_or_queue(edit self, room: Name, title: Title) -> Size? {
   require @catalog.titles.has(title)
   claim (result is none) == (old self).has_free_copy(title)
@@ -119,7 +119,7 @@ pub fn Library.end_loan(edit self, title: Title) -> Name? {
 }
 
 // Returns why a copy that this library has out can't go straight to a new reader, if it can't. That
-// would be a new loan, so it needs a copy that's free once the old loan ends, and nobody in line.
+// would be a new loan, so it needs a copy that's free once the old loan ends, and nobody waiting.
 pub fn Library.objection_to_pass(self, title: Title) -> Objection? {
   if @loans.waiting.length(title) > 0 { return :awaited }
   if @loans.copies_out(title) > @catalog.copies(title) { return :withdrawn }

@@ -60,8 +60,9 @@ spec fn side(libraries: Map<Name, Library>, name: Name, other: Name, hops: Hops)
   (try libraries.get(name)).side(other, hops)
 }
 
-// Whether every library is still there, with its catalog, its loans and its links.
-spec fn has_same_layout(now: Map<Name, Library>, before: Map<Name, Library>) -> Bool {
+// Whether every library is still there, with its catalog, its loans and its links. Its hints and
+// searches may have moved on.
+spec fn keeps_books_and_links(now: Map<Name, Library>, before: Map<Name, Library>) -> Bool {
   every name, was in before {
     now.get(name) is some(library)
       and identical(library.catalog, was.catalog)

@@ -39,14 +39,14 @@ fn Network.send(edit self, take outgoing: Envelope?) {
 }
 
 fn Network.deliver_all(edit self) {
-  claim @shape == old @shape and has_same_layout(@libraries, old @libraries)
+  claim @shape == old @shape and keeps_books_and_links(@libraries, old @libraries)
   claim @is_faithful_to(old self) and @has_lost_no_ground(old self)
 
   while not @in_flight.is_empty() { @deliver_one() }
 }
 
 fn Network.deliver_one(edit self) {
-  claim has_same_layout(@libraries, old @libraries)
+  claim keeps_books_and_links(@libraries, old @libraries)
   claim @is_faithful_to(old self) and @has_lost_no_ground(old self)
 
   envelope = @in_flight.swap_remove(@rng.below(@in_flight.size))

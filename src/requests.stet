@@ -15,7 +15,7 @@ pub fn Network.search(
   are_hints_paused: Bool = false,
 ) -> Search {
   claim result.home == home and result.title == title and result.budget == budget
-  claim result.status is not :asking(_) and has_same_layout(@libraries, old @libraries)
+  claim result.status is not :asking(_) and keeps_books_and_links(@libraries, old @libraries)
 
   // Nobody is sent to a library that has no free copy, or told to wait at one that has.
   claim if result.status is :found(route, _) {
@@ -34,7 +34,7 @@ pub fn Network.search(
   luck = copy @search_rng
   var layers: Depth = 1
   loop {
-    invariant has_same_layout(@libraries, old @libraries)
+    invariant keeps_books_and_links(@libraries, old @libraries)
 
     @catch_up(home, layers)
     ended = @run_search(home, title, budget)
@@ -55,7 +55,7 @@ fn has_looked_no_further(ended: Search, hops: Depth) -> Bool {
 fn Network.run_search(edit self, home: Name, title: Title, budget: Size) -> Search {
   require @is_online(home), @in_flight.is_empty()
   claim result.home == home and result.title == title and result.budget == budget
-  claim result.status is not :asking(_) and has_same_layout(@libraries, old @libraries)
+  claim result.status is not :asking(_) and keeps_books_and_links(@libraries, old @libraries)
 
   // Nobody is sent to a library that has no free copy, or told to wait at one that has.
   claim if result.status is :found(route, _) {
@@ -70,7 +70,7 @@ fn Network.run_search(edit self, home: Name, title: Title, budget: Size) -> Sear
   prove @has_search(home, id, title, budget)
   @send(question)
   loop {
-    invariant has_same_layout(@libraries, old @libraries)
+    invariant keeps_books_and_links(@libraries, old @libraries)
     invariant @carries_no_false_find(home, id, title) and @has_search(home, id, title, budget)
 
     @deliver_all()
@@ -83,7 +83,7 @@ fn Network.run_search(edit self, home: Name, title: Title, budget: Size) -> Sear
 }
 
 fn Network.time_out(edit self, home: Name, id: SearchId) {
-  claim has_same_layout(@libraries, old @libraries)
+  claim keeps_books_and_links(@libraries, old @libraries)
   claim every title: Title, budget: Size {
     if (old self).carries_no_false_find(home, id, title)
         and (old self).has_search(home, id, title, budget) {
@@ -117,7 +117,7 @@ spec fn is_on_loan(name: Name, title: Title, libraries: Map<Name, Library>) -> B
 
 // What was true of a copy stays true while catalogs and loans don't change.
 proof fn same_copies(now: Map<Name, Library>, before: Map<Name, Library>) {
-  require has_same_layout(now, before)
+  require keeps_books_and_links(now, before)
   claim every confirmation: Confirmation {
     if is_free(confirmation, before) { is_free(confirmation, now) }
   }

@@ -2,7 +2,7 @@
 // library, and never loses or repeats a delivery.
 part of network
 
-// What a reader gets by asking to borrow: a library's copy, or a number in its line, or neither.
+// What a reader gets by asking to borrow: a library's copy, or a place on its list, or neither.
 pub type Booking = lent(Name) | waiting(Name, number: Size) | nothing
 
 // What comes of asking to pass a copy on, with the library that lent it.
@@ -17,7 +17,7 @@ spec fn copies_borrowed(libraries: Map<Name, Library>, lender: Name, title: Titl
 }
 
 // The reading rooms that wait for a title at a library, longest wait first.
-spec fn line(libraries: Map<Name, Library>, name: Name, title: Title) -> [Name] {
+spec fn waiting_list(libraries: Map<Name, Library>, name: Name, title: Title) -> [Name] {
   if libraries.get(name) is some(library) { library.loans.waiting.names(title) } else { [] }
 }
 
@@ -26,8 +26,9 @@ spec fn lenders(libraries: Map<Name, Library>, room: Name, title: Title) -> [Nam
   if libraries.get(room) is some(library) { library.loans.borrowed.names(title) } else { [] }
 }
 
-// Whether the libraries have the same catalogs, hints, copies out and lists as before.
-spec fn has_same_shelves(now: Map<Name, Library>, before: Map<Name, Library>) -> Bool {
+// Whether nothing has changed but what reading rooms have borrowed. So the libraries have the same
+// catalogs, hints, copies out and waiting lists as before.
+spec fn keeps_all_but_borrowed(now: Map<Name, Library>, before: Map<Name, Library>) -> Bool {
   every name: Name {
     if before.get(name) is some(was) {
       now.get(name) is some(library)
@@ -71,9 +72,9 @@ spec fn has_booked(
           == copies_out(before, name, book)
             + (if book == title and booking == :lent(name) { 1 } else { 0 })
         and if book == title and booking is :waiting(lender, _) and lender == name {
-          line(now, name, book) == line(before, name, book) + [home]
+          waiting_list(now, name, book) == waiting_list(before, name, book) + [home]
         } else {
-          line(now, name, book) == line(before, name, book)
+          waiting_list(now, name, book) == waiting_list(before, name, book)
         }
     }
   }
@@ -92,7 +93,7 @@ pub fn Network.borrow(
     :lent(lender) => result.0.status is :found(route, _) and route.library == lender
     :waiting(lender, number) => result.0.status is not :found(_, _)
       and result.0.first_on_loan == lender
-      and number == line(@libraries, lender, title).size
+      and number == waiting_list(@libraries, lender, title).size
     :nothing => result.0.status is not :found(_, _) and result.0.first_on_loan is none
   }
 
@@ -155,13 +156,14 @@ spec fn would_have_free_copy(libraries: Map<Name, Library>, name: Name, title: T
 pub fn Network.pass_copy(edit self, from: Name, to: Name, title: Title) -> Handover {
   require from != to
 
-  // A pass is refused just when its new loan would jump the line, or be of a copy that isn't free.
+  // A pass is refused just when its new loan would go ahead of a waiting reader, or be of a copy
+  // that isn't free.
   claim match result {
-    :passed(lender) => line(old @libraries, lender, title).is_empty()
+    :passed(lender) => waiting_list(old @libraries, lender, title).is_empty()
       and would_have_free_copy(old @libraries, lender, title)
     :refused(lender, objection) => lenders(old @libraries, from, title).first() == lender
       and match objection {
-        :awaited => not line(old @libraries, lender, title).is_empty()
+        :awaited => not waiting_list(old @libraries, lender, title).is_empty()
         :withdrawn => not would_have_free_copy(old @libraries, lender, title)
       }
     :no_loan => lenders(old @libraries, from, title).is_empty()
@@ -179,8 +181,8 @@ pub fn Network.pass_copy(edit self, from: Name, to: Name, title: Title) -> Hando
     identical(self, old self)
   }
 
-  // No library gains or loses a copy, and no reader loses a place in line.
-  claim has_same_shelves(@libraries, old @libraries)
+  // No library gains or loses a copy, and no reader loses a place on a waiting list.
+  claim keeps_all_but_borrowed(@libraries, old @libraries)
 
   lender = @libraries[from].loans.borrowed.first(title) else return :no_loan
   if @libraries[lender].objection_to_pass(title) is some(objection) {
@@ -212,11 +214,11 @@ pub fn Network.open_waits(self) -> Int {
 
 // Takes each of `rooms` the copy that it has been lent.
 fn deliver_copies(edit libraries: Map<Name, Library>, lender: Name, title: Title, rooms: [Name]) {
-  claim has_same_shelves(libraries, old libraries)
+  claim keeps_all_but_borrowed(libraries, old libraries)
   claim has_new_loans(libraries, old libraries, lender, title, rooms)
 
   for done, room in rooms {
-    invariant has_same_shelves(libraries, old libraries)
+    invariant keeps_all_but_borrowed(libraries, old libraries)
     invariant has_new_loans(libraries, old libraries, lender, title, rooms[..done])
 
     libraries[room].accept_loan(lender, title)
