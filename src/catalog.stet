@@ -47,16 +47,17 @@ pub fn Catalog.set_copies(edit self, title: Title, copies: Copies) -> ignorable 
   @titles.put(title, copies) is none and @filter.add(@shape.pattern(title))
 }
 
-// Returns whether the filter's bits have changed, or none if the catalog doesn't have the title.
-pub fn Catalog.remove(edit self, title: Title) -> Bool? {
-  claim (result is not none) == (old @titles).has(title)
-  claim result == true or @filter.has_same_bits(old @filter)
+pub type Removal = removed(has_filter_changed: Bool) | not_held
+
+pub fn Catalog.remove(edit self, title: Title) -> Removal {
+  claim (result is :removed(_)) == (old @titles).has(title)
+  claim result == :removed(has_filter_changed: true) or @filter.has_same_bits(old @filter)
   claim every other: Title {
     @titles.has(other) == (other != title and (old @titles).has(other))
   }
 
-  if @titles.swap_remove(title) is none { return none }
-  @filter.remove(@shape.pattern(title))
+  if @titles.swap_remove(title) is none { return :not_held }
+  :removed(has_filter_changed: @filter.remove(@shape.pattern(title)))
 }
 
 // Whatever was added or removed before, the filter matches every title that's in the catalog.

@@ -22,7 +22,7 @@ test "the filter always has just the bits of the titles that are held" (
         held[book] = copies
       }
       :remove(book) =>
-        expect (catalog.remove(title_of(book)) is not none) == (held.swap_remove(book) is not none)
+        expect (catalog.remove(title_of(book)) is :not_held) == (held.swap_remove(book) is none)
     }
 
     needed = held.keys().flat_map(book => shape.pattern(title_of(book)))
@@ -39,7 +39,7 @@ test "a bit that a thousand titles share lasts until the last is removed" {
   for book in 0..1000 { catalog.add(title_of(book)) }
   for book in 0..1000 {
     expect catalog.filter.bits.has(0)
-    expect catalog.remove(title_of(book)) == (book == 999)
+    expect catalog.remove(title_of(book)) == :removed(has_filter_changed: book == 999)
   }
 
   expect catalog.filter.bits.is_empty()

@@ -133,7 +133,8 @@ pub fn Library.remove_title(edit self, title: Title) -> List<Name>? {
   claim @loans.copies_out(title) == (old @loans).copies_out(title)
   claim @loans.is_same_except(title, old @loans) and identical(@loans.borrowed, old @loans.borrowed)
 
-  if try @catalog.remove(title) { @unrevised[0] = true }
+  :removed(has_filter_changed) = @catalog.remove(title) else return none
+  if has_filter_changed { @unrevised[0] = true }
   @loans.waiting.pop_all(title)
 }
 
