@@ -11,6 +11,19 @@ pub type Hops = Int where 1 <= it <= max_hops
 
 pub type Filter = Frozen<BitSet>
 
+// Some of the layers, each known by its distance.
+pub type LayerSet { flags: [Bool; max_hops] }
+
+pub fn LayerSet.empty() -> LayerSet { LayerSet { flags: [false; max_hops] } }
+
+pub fn LayerSet.full() -> LayerSet { LayerSet { flags: [true; max_hops] } }
+
+pub fn LayerSet.has(self, hops: Hops) -> Bool { @flags[hops - 1] }
+
+pub fn LayerSet.add(edit self, hops: Hops) { @flags[hops - 1] = true }
+
+pub fn LayerSet.remove(edit self, hops: Hops) { @flags[hops - 1] = false }
+
 // Whether a filter has just the bits of `heard`, leaving out `heard[from..to]`.
 spec fn merges_all_but(merged: BitSet, heard: [Filter], from: Int, to: Int) -> Bool {
   every bit: Int {

@@ -5,7 +5,7 @@ part lending, reach
 import ./bloom { Shape }
 import ./catalog { Catalog, Copies, no_hint_is_erased }
 import ./chart { Route, points_to, route_is_a_lead }
-import ./hints { Hops, max_hops }
+import ./hints { Hops, LayerSet, max_hops }
 import ./names { Name }
 import ./neighbors { Edition, Layer, Neighbors }
 import ./queues { Queues }
@@ -39,15 +39,15 @@ type Errand { search: Search, tries: Int = 0 }
 pub type Library {
   pub readonly catalog: Catalog,
   pub readonly neighbors: Neighbors = Neighbors(),
-  // For each layer of its hints, whether what that's made from has changed since it was revised.
-  pub readonly unrevised: [Bool; max_hops] = [false; max_hops],
+  // The layers of its hints whose sources have changed since they were last revised.
+  pub readonly unrevised: LayerSet = LayerSet.empty(),
   pub readonly loans: Loans = Loans {},
   errands: Map<SearchId, Errand> = Map(),
   searches_begun: Int = 0,
 }
   // No change to the catalog or to what was heard can go by without a revision.
   claim every hops: Hops {
-    @unrevised[hops - 1] or @neighbors.is_revised(hops, @catalog.filter.bits)
+    @unrevised.has(hops) or @neighbors.is_revised(hops, @catalog.filter.bits)
   }
   // An id is never used again, so a late answer can't be taken for another search's.
   claim every id, _ in @errands { Int(id) < @searches_begun }
@@ -93,7 +93,7 @@ pub fn Library.new(name: Name, shape: Shape) -> Library {
 
 pub fn Library.name(self) -> Str { @catalog.owner }
 
-pub fn Library.needs_revision(self, hops: Hops) -> Bool { @unrevised[hops - 1] }
+pub fn Library.needs_revision(self, hops: Hops) -> Bool { @unrevised.has(hops) }
 
 // A search that began here and hasn't been collected.
 pub spec fn Library.search(self, id: SearchId) -> Search? { @errands.get(id)?.search }
@@ -101,7 +101,7 @@ pub spec fn Library.search(self, id: SearchId) -> Search? { @errands.get(id)?.se
 pub fn Library.add_neighbor(edit self, name: Str) {
   if @neighbors.by_name.has(name) { return }
   @neighbors.add(name)
-  @unrevised = [true; max_hops]
+  @unrevised = LayerSet.full()
 }
 
 pub fn Library.add_title(edit self, title: Title) {
@@ -109,7 +109,7 @@ pub fn Library.add_title(edit self, title: Title) {
     @catalog.titles.has(other) == (other == title or (old @catalog).titles.has(other))
   }
 
-  if @catalog.add(title) { @unrevised[0] = true }
+  if @catalog.add(title) { @unrevised.add(1) }
 }
 
 // Returns the waiting rooms that it then lends to.
@@ -117,7 +117,7 @@ pub fn Library.set_copies(edit self, title: Title, copies: Copies) -> List<Name>
   claim @catalog.copies(title) == copies and @has_served(result, title, old @loans, returned: 0)
   claim identical(@loans.borrowed, old @loans.borrowed)
 
-  if @catalog.set_copies(title, copies) { @unrevised[0] = true }
+  if @catalog.set_copies(title, copies) { @unrevised.add(1) }
   @loans.serve_waiting(title, copies)
 }
 
@@ -134,7 +134,7 @@ pub fn Library.remove_title(edit self, title: Title) -> List<Name>? {
   claim @loans.is_same_except(title, old @loans) and identical(@loans.borrowed, old @loans.borrowed)
 
   :removed(has_filter_changed) = @catalog.remove(title) else return none
-  if has_filter_changed { @unrevised[0] = true }
+  if has_filter_changed { @unrevised.add(1) }
   @loans.waiting.pop_all(title)
 }
 
@@ -181,7 +181,7 @@ pub fn Library.share_hints(edit self, neighbor: Name, hops: Hops) -> Envelope? {
 
   if @needs_revision(hops) {
     @neighbors.revise(hops, @catalog.filter.bits)
-    @unrevised[hops - 1] = false
+    @unrevised.remove(hops)
   }
 
   prove every title, _ in @catalog.titles {
@@ -302,7 +302,7 @@ pub fn Library.receive(edit self, take envelope: Envelope) -> Envelope? {
   match message {
     :hints(hops, edition) => {
       // What's heard goes into the next layer out, if there is one.
-      if @neighbors.hear(author, hops, edition) and hops < max_hops { @unrevised[hops] = true }
+      if @neighbors.hear(author, hops, edition) and hops < max_hops { @unrevised.add(hops + 1) }
 
       // A repeat is acknowledged too, since the first acknowledgment may have been lost.
       Envelope { stops: stops.reversed(), message: :got_hints(hops, edition.version) }
