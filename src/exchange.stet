@@ -165,11 +165,19 @@ pub proof fn way_is_current(network: Network, way: [Name]) {
   if way.size > 2 { way_is_current(network, way[1..]) }
 }
 
-// Brings every library's hints up to date.
+// Stops hints from spreading, once they've got as far as they would have by now.
+pub fn Network.pause_hints(edit self) {
+  @exchange_hints()
+  @are_hints_paused = true
+}
+
+pub fn Network.resume_hints(edit self) { @are_hints_paused = false }
+
+// Brings every library's hints up to date, unless hints are paused.
 pub fn Network.exchange_hints(edit self) {
   // However messages were lost or overtaken, no online library is left with old hints from another.
   claim every name: Name, other: Name, hops: Hops {
-    if @is_open_link(name, other) { @is_current(name, other, hops) }
+    if not (old @are_hints_paused) and @is_open_link(name, other) { @is_current(name, other, hops) }
   } by {
     depth_is_true(self, name, other, hops)
   }
@@ -177,6 +185,7 @@ pub fn Network.exchange_hints(edit self) {
   // It can't get there by closing a library, cutting a link or changing a catalog.
   claim identical(@offline, old @offline) and keeps_books_and_links(@libraries, old @libraries)
 
+  if @are_hints_paused { return }
   names = @behind.keys()
   for done, name in names {
     invariant keeps_books_and_links(@libraries, old @libraries) and @has_lost_no_ground(old self)
@@ -188,17 +197,18 @@ pub fn Network.exchange_hints(edit self) {
   prove every name: Name { depth(@behind, name) == max_hops }
 }
 
-// Brings the hints that a library and its neighbors have from each other up to date.
-pub fn Network.exchange_hints_around(edit self, name: Name) {
+// Brings the hints that a library and its neighbors have from each other up to date, unless hints
+// are paused.
+fn Network.exchange_hints_around(edit self, name: Name) {
   claim every other: Name {
-    if @is_open_link(name, other) {
+    if not (old @are_hints_paused) and @is_open_link(name, other) {
       depth(@behind, name) == max_hops and depth(@behind, other) == max_hops
     }
   }
 
   claim identical(@offline, old @offline) and keeps_books_and_links(@libraries, old @libraries)
 
-  if not @is_online(name) { return }
+  if @are_hints_paused or not @is_online(name) { return }
   neighbors = @online_neighbors(name)
   for done, neighbor in neighbors {
     invariant keeps_books_and_links(@libraries, old @libraries) and @has_lost_no_ground(old self)

@@ -20,6 +20,7 @@ pub type Network {
   pub readonly shape: Shape,
   pub readonly libraries: Map<Name, Library> = Map(),
   offline: Set<Name> = Set(),
+  are_hints_paused: Bool = false,
   behind: Behind = Map(),
   in_flight: List<Envelope> = [],
   loss: LossPercent,
@@ -122,8 +123,12 @@ pub fn Network.remove_title(edit self, name: Name, title: Title) -> List<Name>? 
 
 pub fn Network.is_online(self, name: Str) -> Bool { not @offline.has(name) }
 
-// The library keeps its catalog and hints, and its neighbors aren't told.
-pub fn Network.take_offline(edit self, name: Name) { @offline.add(name) }
+// The library keeps its catalog, and its neighbors aren't told. Both sides keep the hints that
+// would have reached them by now.
+pub fn Network.take_offline(edit self, name: Name) {
+  @exchange_hints_around(name)
+  @offline.add(name)
+}
 
 pub fn Network.bring_online(edit self, name: Name) {
   if @is_online(name) { return }

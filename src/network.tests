@@ -111,7 +111,9 @@ fn County.change(edit self, edit network: Network, edit rng: random.Rng) {
       == @holdings.swap_remove((name, book))
     7 => {
       @closed.add(name)
-      network.take_offline(name)
+
+      // `take_offline` would deliver what's in flight first, and this has to cut that off too.
+      network.offline.add(name)
     }
     else => {
       @closed.swap_remove(name)

@@ -7,13 +7,7 @@ part of network
 // Most books are near, and a search reads no layer past the one that leads it to its book. So it's
 // tried with just the first layer up to date. If it has to look further, the try is forgotten, and
 // it runs again with one more layer, losing the same messages.
-pub fn Network.search(
-  edit self,
-  home: Name,
-  title: Title,
-  budget: Size,
-  are_hints_paused: Bool = false,
-) -> Search {
+pub fn Network.search(edit self, home: Name, title: Title, budget: Size) -> Search {
   claim result.home == home and result.title == title and result.budget == budget
   claim result.status is not :asking(_) and keeps_books_and_links(@libraries, old @libraries)
 
@@ -27,9 +21,9 @@ pub fn Network.search(
   claim if result.first_on_loan is some(name) { is_on_loan(name, title, @libraries) }
 
   // Old hints play no part in the search that counts.
-  claim are_hints_paused or has_looked_no_further(result, depth(@behind, home))
+  claim old @are_hints_paused or has_looked_no_further(result, depth(@behind, home))
 
-  if are_hints_paused { return @run_search(home, title, budget) }
+  if @are_hints_paused { return @run_search(home, title, budget) }
 
   luck = copy @search_rng
   var layers: Depth = 1

@@ -9,7 +9,6 @@ pub type Session {
   network: Network,
   names: Names = Names(),
   budget: Size,
-  are_hints_paused: Bool = false,
   report: Report = Report(),
 }
 
@@ -24,7 +23,7 @@ pub fn Session.run_line(edit self, line: [u8]) {
 
 // Returns the report on all the requests.
 pub fn Session.finish(edit self) -> Text {
-  @catch_up()
+  @network.exchange_hints()  // The totals say how full all the hints are.
   @report.finish(@network)
 }
 
@@ -68,17 +67,11 @@ fn Session.run(edit self, statement: Statement) {
 
       @report.add_pass(from, to, title, @network.pass_copy(from, to, Title(title)))
     }
-    :offline(name) => {
-      if not @are_hints_paused { @network.exchange_hints_around(name) }
-      @network.take_offline(name)
-    }
+    :offline(name) => @network.take_offline(name)
     :online(name) => @network.bring_online(name)
     :budget(visits) => @budget = visits
-    :pause_hints => {
-      @catch_up()
-      @are_hints_paused = true
-    }
-    :resume_hints => @are_hints_paused = false
+    :pause_hints => @network.pause_hints()
+    :resume_hints => @network.resume_hints()
   }
 }
 
@@ -90,21 +83,15 @@ fn Session.request(edit self, purpose: Purpose, home: Name, title: Str) {
 
   match purpose {
     :find => {
-      search = @network.search(home, Title(title), @budget, @are_hints_paused)
+      search = @network.search(home, Title(title), @budget)
       @report.add_search(purpose, title, search)
     }
     :borrow => {
-      (search, booking) = @network.borrow(home, Title(title), @budget, @are_hints_paused)
+      (search, booking) = @network.borrow(home, Title(title), @budget)
       @report.add_search(purpose, title, search)
       @report.add_booking(booking)
     }
   }
-}
-
-// A script reads as if hints spread after every line. They really wait for a line that reads them
-// or stops them spreading, and only a pause or the totals need all of them.
-fn Session.catch_up(edit self) {
-  if not @are_hints_paused { @network.exchange_hints() }
 }
 
 fn Session.declared_name(self, typed: Str) -> Name {

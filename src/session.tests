@@ -505,7 +505,7 @@ fn report_with_loss(statements: [Statement], seed: Int, is_eager: Bool) -> Text 
   var session = Session(Network(Shape { bits: 16, hashes: 2 }, 40, seed), 5)
   for statement in statements {
     session.run_line(line_of(statement))
-    if is_eager { session.catch_up() }
+    if is_eager { session.network.exchange_hints() }
   }
 
   session.finish()
@@ -553,7 +553,7 @@ test "a library has no hints to work out again unless its filter or its links ha
 ) {
   var session = Session(Network(Shape { bits: small.bits, hashes: small.hashes }, 0, seed), 5)
   for statement in draw_lending_script(seed) {
-    session.catch_up()
+    session.network.exchange_hints()
     before = copy session.network.libraries
     session.run_line(line_of(statement))
     for name, was in before {

@@ -81,13 +81,7 @@ spec fn has_booked(
 }
 
 // Makes just the search that `search` would, and then takes the copy that it found or joins a list.
-pub fn Network.borrow(
-  edit self,
-  home: Name,
-  title: Title,
-  budget: Size,
-  are_hints_paused: Bool = false,
-) -> (Search, Booking) {
+pub fn Network.borrow(edit self, home: Name, title: Title, budget: Size) -> (Search, Booking) {
   // The reader gets just what the search's outcome says.
   claim match result.1 {
     :lent(lender) => result.0.status is :found(route, _) and route.library == lender
@@ -100,7 +94,7 @@ pub fn Network.borrow(
   // No other copy is taken and no other list is joined, whichever visits went unanswered.
   claim has_booked(@libraries, old @libraries, home, title, result.1)
 
-  ended = @search(home, title, budget, are_hints_paused)
+  ended = @search(home, title, budget)
   booking = @send_for_copy(ended)
   (ended, booking)
 }
