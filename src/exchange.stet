@@ -59,12 +59,22 @@ fn leave_neighbors_behind(
   }
 }
 
-// Call this after changing a library's catalog or links. If it had news before that, its neighbors
-// are behind already, so a long catalog marks them just once.
-fn note_news(edit behind: Behind, libraries: Map<Name, Library>, name: Name, had_news: Bool) {
-  if not had_news and libraries[name].needs_revision(1) {
+// Makes a change to a library's catalog or links, and leaves its neighbors behind if that gives it
+// news for them. If it had news already they're behind already, so a long catalog marks them once.
+fn change_library<R>(
+  edit behind: Behind,
+  edit libraries: Map<Name, Library>,
+  name: Name,
+  change: fn(edit Library) -> R,
+) -> R {
+  edit library = libraries[name]
+  had_news = library.needs_revision(1)
+  outcome = change(edit library)
+  if library.needs_revision(1) and not had_news {
     leave_neighbors_behind(edit behind, libraries, name, 0)
   }
+
+  outcome
 }
 
 // Whether `hearer` has acknowledged a layer from `giver` that was made from up-to-date hints.

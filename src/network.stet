@@ -86,39 +86,43 @@ pub fn Network.link(edit self, first: Name, second: Name) {
   require first != second
 
   if @libraries[first].neighbors.by_name.has(second) { return }
-  first_had_news = @libraries[first].needs_revision(1)
-  second_had_news = @libraries[second].needs_revision(1)
-  @libraries[first].add_neighbor(second)
-  @libraries[second].add_neighbor(first)
-  note_news(edit @behind, @libraries, first, first_had_news)
-  note_news(edit @behind, @libraries, second, second_had_news)
+  change_library(
+    edit @behind,
+    edit @libraries,
+    first,
+    (edit library) => library.add_neighbor(second),
+  )
+  change_library(
+    edit @behind,
+    edit @libraries,
+    second,
+    (edit library) => library.add_neighbor(first),
+  )
   fall_behind(edit @behind, @libraries, first, 0)
   fall_behind(edit @behind, @libraries, second, 0)
 }
 
 pub fn Network.add_title(edit self, name: Name, title: Title) {
-  had_news = @libraries[name].needs_revision(1)
-  @libraries[name].add_title(title)
-  note_news(edit @behind, @libraries, name, had_news)
+  change_library(edit @behind, edit @libraries, name, (edit library) => library.add_title(title))
 }
 
 // Returns the waiting rooms that the library then lends to.
 pub fn Network.set_copies(edit self, name: Name, title: Title, copies: Copies) -> List<Name> {
   claim @libraries[name].has_served(result, title, (old @libraries)[name].loans, returned: 0)
 
-  had_news = @libraries[name].needs_revision(1)
-  served = @libraries[name].set_copies(title, copies)
-  note_news(edit @behind, @libraries, name, had_news)
+  served = change_library(
+    edit @behind,
+    edit @libraries,
+    name,
+    (edit library) => library.set_copies(title, copies),
+  )
   deliver_copies(edit @libraries, name, title, served)
   served
 }
 
 // Returns the rooms whose waits are canceled, or none if the library doesn't hold the title.
 pub fn Network.remove_title(edit self, name: Name, title: Title) -> List<Name>? {
-  had_news = @libraries[name].needs_revision(1)
-  canceled = @libraries[name].remove_title(title)
-  note_news(edit @behind, @libraries, name, had_news)
-  canceled
+  change_library(edit @behind, edit @libraries, name, (edit library) => library.remove_title(title))
 }
 
 pub fn Network.is_online(self, name: Str) -> Bool { not @offline.has(name) }
