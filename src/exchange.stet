@@ -4,24 +4,41 @@
 // search reads them. So a change only marks the libraries that it leaves behind, and a library
 // catches up when its hints are needed, in just the layers that are. All that it learns still comes
 // in its neighbors' messages.
+//
+// Four words say how far one layer of hints has got:
+// - It's *revised* when its giver has worked it out from the catalog and the hints that it has now.
+//   Those hints may be old themselves.
+// - It's *current* when it's revised, and the hearer has that edition. This compares two libraries,
+//   so only claims speak of it.
+// - It's *settled* when it's revised from hints that are up to date, and the giver has had the
+//   hearer's acknowledgment. So it's current, and the giver has nothing more to send.
+// - A library has it *up to date* when `Progress` says so. It's then settled with each online
+//   neighbor, if the library is online. Otherwise the library is *behind* in it, until it catches
+//   up, though it may turn out to have missed nothing.
 part of network
 
 // A number of layers, counted from the one for one hop.
-pub type Depth = Int where 0 <= it <= max_hops
+type LayerCount = Int where 0 <= it <= max_hops
 
-// How many layers of its hints each library is known to have up to date. One that has all of them
-// has no entry.
-type Behind = Map<Name, Depth>
+// How many layers of its hints each library has up to date. One that has all of them has no entry.
+type Progress { counts: Map<Name, LayerCount> = Map() }
 
-fn depth(behind: Behind, name: Name) -> Depth { behind.get(name) else max_hops }
+fn Progress.layers_up_to_date(self, name: Name) -> LayerCount { @counts.get(name) else max_hops }
+
+fn Progress.libraries_behind(self) -> List<Name> { @counts.keys() }
+
+fn Progress.record(edit self, name: Name, layers: LayerCount) {
+  if layers == max_hops { _ = @counts.swap_remove(name) } else { @counts[name] = layers }
+}
 
 // Whether libraries have only fallen behind, and none is now more than a layer ahead of a neighbor
 // that has.
-spec fn has_fallen(now: Behind, before: Behind, libraries: Map<Name, Library>) -> Bool {
-  (every name: Name { depth(now, name) <= depth(before, name) })
+spec fn Progress.has_fallen(self, before: Progress, libraries: Map<Name, Library>) -> Bool {
+  (every name: Name { @layers_up_to_date(name) <= before.layers_up_to_date(name) })
     and every giver: Name, hearer: Name {
-      if depth(now, giver) < depth(before, giver) and are_linked(libraries, giver, hearer) {
-        depth(now, hearer) <= depth(now, giver) + 1
+      if @layers_up_to_date(giver) < before.layers_up_to_date(giver)
+          and are_linked(libraries, giver, hearer) {
+        @layers_up_to_date(hearer) <= @layers_up_to_date(giver) + 1
       }
     }
 }
@@ -32,37 +49,33 @@ spec fn are_linked(libraries: Map<Name, Library>, name: Name, other: Name) -> Bo
 
 // Marks a library as up to date in no more than `most` layers. What it passes on is a hop further
 // off, so its neighbors keep a layer more.
-fn fall_behind(edit behind: Behind, libraries: Map<Name, Library>, name: Name, most: Depth) {
-  claim depth(behind, name) <= most and has_fallen(behind, old behind, libraries)
+fn Progress.fall_behind(edit self, libraries: Map<Name, Library>, name: Name, most: LayerCount) {
+  claim @layers_up_to_date(name) <= most and @has_fallen(old self, libraries)
 
-  if depth(behind, name) <= most { return }
-  behind[name] = most
-  if most + 1 < max_hops {
-    leave_neighbors_behind(edit behind, libraries, name, most + 1)
-  }
+  if @layers_up_to_date(name) <= most { return }
+  @record(name, most)
+  if most + 1 < max_hops { @leave_neighbors_behind(libraries, name, most + 1) }
 }
 
-fn leave_neighbors_behind(
-  edit behind: Behind,
+fn Progress.leave_neighbors_behind(
+  edit self,
   libraries: Map<Name, Library>,
   name: Name,
-  most: Depth,
+  most: LayerCount,
 ) {
   claim every other: Name {
-    if are_linked(libraries, name, other) { depth(behind, other) <= most }
+    if are_linked(libraries, name, other) { @layers_up_to_date(other) <= most }
   }
 
-  claim has_fallen(behind, old behind, libraries)
+  claim @has_fallen(old self, libraries)
 
-  for neighbor, _ in libraries[name].neighbors.by_name {
-    fall_behind(edit behind, libraries, neighbor, most)
-  }
+  for neighbor, _ in libraries[name].neighbors.by_name { @fall_behind(libraries, neighbor, most) }
 }
 
 // Makes a change to a library's catalog or links, and leaves its neighbors behind if that gives it
 // news for them. If it had news already they're behind already, so a long catalog marks them once.
-fn change_library<R>(
-  edit behind: Behind,
+fn Progress.track_change<R>(
+  edit self,
   edit libraries: Map<Name, Library>,
   name: Name,
   change: fn(edit Library) -> R,
@@ -70,22 +83,20 @@ fn change_library<R>(
   edit library = libraries[name]
   had_news = library.needs_revision(1)
   outcome = change(edit library)
-  if library.needs_revision(1) and not had_news {
-    leave_neighbors_behind(edit behind, libraries, name, 0)
-  }
+  if library.needs_revision(1) and not had_news { @leave_neighbors_behind(libraries, name, 0) }
 
   outcome
 }
 
 // Whether `hearer` has acknowledged a layer from `giver` that was made from up-to-date hints.
-fn is_settled(
-  behind: Behind,
+fn Progress.is_settled(
+  self,
   libraries: Map<Name, Library>,
   giver: Name,
   hearer: Name,
   hops: Hops,
 ) -> Bool {
-  depth(behind, giver) >= hops - 1
+  @layers_up_to_date(giver) >= hops - 1
     and libraries.get(giver) is some(library)
     and not library.needs_revision(hops)
     and library.neighbors.by_name.get(hearer) is some(neighbor)
@@ -97,8 +108,8 @@ fn Network.has_missed_nothing(self, name: Name) -> Bool {
   claim if result {
     every other: Name, hops: Hops {
       if are_linked(@libraries, name, other) and not @offline.has(other) {
-        is_settled(@behind, @libraries, name, other, hops)
-          and is_settled(@behind, @libraries, other, name, hops)
+        @progress.is_settled(@libraries, name, other, hops)
+          and @progress.is_settled(@libraries, other, name, hops)
       }
     }
   }
@@ -108,11 +119,11 @@ fn Network.has_missed_nothing(self, name: Name) -> Bool {
 
 fn Network.owes_nothing(self, giver: Name, hearer: Name) -> Bool {
   claim if result {
-    every hops: Hops { is_settled(@behind, @libraries, giver, hearer, hops) }
+    every hops: Hops { @progress.is_settled(@libraries, giver, hearer, hops) }
   }
 
   for hops in 1..=max_hops {
-    if not is_settled(@behind, @libraries, giver, hearer, hops) { return false }
+    if not @progress.is_settled(@libraries, giver, hearer, hops) { return false }
   }
 
   true
@@ -130,14 +141,16 @@ fn Network.online_neighbors(self, name: Name) -> List<Name> {
 // layer that an online one had settled still is.
 spec fn Network.has_lost_no_ground(self, before: Network) -> Bool {
   identical(@offline, before.offline)
-    and (every name: Name { depth(@behind, name) >= depth(before.behind, name) })
+    and (every name: Name {
+      @progress.layers_up_to_date(name) >= before.progress.layers_up_to_date(name)
+    })
     and (every name: Name, other: Name {
       are_linked(@libraries, name, other) == are_linked(before.libraries, name, other)
     })
     and every giver: Name, hearer: Name, hops: Hops {
       if not @offline.has(giver)
-          and is_settled(before.behind, before.libraries, giver, hearer, hops) {
-        is_settled(@behind, @libraries, giver, hearer, hops)
+          and before.progress.is_settled(before.libraries, giver, hearer, hops) {
+        @progress.is_settled(@libraries, giver, hearer, hops)
       }
     }
 }
@@ -155,9 +168,10 @@ spec fn Network.is_open_link(self, name: Name, other: Name) -> Bool {
 
 // A library that isn't behind in a layer has it current, made from layers that aren't behind
 // either.
-proof fn depth_is_true(network: Network, hearer: Name, giver: Name, hops: Hops) {
-  require network.is_open_link(hearer, giver), hops <= depth(network.behind, hearer)
-  claim network.is_current(hearer, giver, hops) and hops - 1 <= depth(network.behind, giver)
+proof fn up_to_date_is_current(network: Network, hearer: Name, giver: Name, hops: Hops) {
+  require network.is_open_link(hearer, giver), hops <= network.progress.layers_up_to_date(hearer)
+  claim network.is_current(hearer, giver, hops)
+    and hops - 1 <= network.progress.layers_up_to_date(giver)
 
   prove side(network.libraries, hearer, giver, hops) is not none
   prove side(network.libraries, giver, hearer, hops) is not none
@@ -166,12 +180,12 @@ proof fn depth_is_true(network: Network, hearer: Name, giver: Name, hops: Hops) 
 // So every open way from a library, as far as it's up to date, has the current hints that
 // `nearest_copy_is_not_missed` supposes.
 pub proof fn way_is_current(network: Network, way: [Name]) {
-  require way.size >= 2, way.size - 1 <= depth(network.behind, way[0])
+  require way.size >= 2, way.size - 1 <= network.progress.layers_up_to_date(way[0])
   require every hop in 1..way.size { network.is_open_link(way[hop - 1], way[hop]) }
   decreases way.size
   claim every hop in 1..way.size { network.is_current(way[hop - 1], way[hop], way.size - hop) }
 
-  depth_is_true(network, way[0], way[1], way.size - 1)
+  up_to_date_is_current(network, way[0], way[1], way.size - 1)
   if way.size > 2 { way_is_current(network, way[1..]) }
 }
 
@@ -189,22 +203,22 @@ pub fn Network.exchange_hints(edit self) {
   claim every name: Name, other: Name, hops: Hops {
     if not (old @are_hints_paused) and @is_open_link(name, other) { @is_current(name, other, hops) }
   } by {
-    depth_is_true(self, name, other, hops)
+    up_to_date_is_current(self, name, other, hops)
   }
 
   // It can't get there by closing a library, cutting a link or changing a catalog.
   claim identical(@offline, old @offline) and keeps_books_and_links(@libraries, old @libraries)
 
   if @are_hints_paused { return }
-  names = @behind.keys()
+  names = @progress.libraries_behind()
   for done, name in names {
     invariant keeps_books_and_links(@libraries, old @libraries) and @has_lost_no_ground(old self)
-    invariant every other in names[..done] { depth(@behind, other) == max_hops }
+    invariant every other in names[..done] { @progress.layers_up_to_date(other) == max_hops }
 
     @catch_up(name, max_hops)
   }
 
-  prove every name: Name { depth(@behind, name) == max_hops }
+  prove every name: Name { @progress.layers_up_to_date(name) == max_hops }
 }
 
 // Brings the hints that a library and its neighbors have from each other up to date, unless hints
@@ -212,7 +226,8 @@ pub fn Network.exchange_hints(edit self) {
 fn Network.exchange_hints_around(edit self, name: Name) {
   claim every other: Name {
     if not (old @are_hints_paused) and @is_open_link(name, other) {
-      depth(@behind, name) == max_hops and depth(@behind, other) == max_hops
+      @progress.layers_up_to_date(name) == max_hops
+        and @progress.layers_up_to_date(other) == max_hops
     }
   }
 
@@ -222,7 +237,7 @@ fn Network.exchange_hints_around(edit self, name: Name) {
   neighbors = @online_neighbors(name)
   for done, neighbor in neighbors {
     invariant keeps_books_and_links(@libraries, old @libraries) and @has_lost_no_ground(old self)
-    invariant every other in neighbors[..done] { depth(@behind, other) == max_hops }
+    invariant every other in neighbors[..done] { @progress.layers_up_to_date(other) == max_hops }
 
     @catch_up(neighbor, max_hops)
   }
@@ -232,28 +247,29 @@ fn Network.exchange_hints_around(edit self, name: Name) {
 
 // Brings a library's first `layers` layers up to date. Its neighbors make each from the one before,
 // so they catch up on that first.
-fn Network.catch_up(edit self, name: Name, layers: Depth) {
+fn Network.catch_up(edit self, name: Name, layers: LayerCount) {
   decreases layers
   claim every other: Name {
-    depth(@behind, other) <= max(depth(old @behind, other), layers)
+    @progress.layers_up_to_date(other) <= max((old @progress).layers_up_to_date(other), layers)
   }
 
-  claim depth(@behind, name) >= layers and @has_lost_no_ground(old self)
+  claim @progress.layers_up_to_date(name) >= layers and @has_lost_no_ground(old self)
   claim keeps_books_and_links(@libraries, old @libraries)
 
-  if depth(@behind, name) >= layers { return }
+  if @progress.layers_up_to_date(name) >= layers { return }
   @catch_up(name, layers - 1)
   if @is_online(name) {
     givers = @online_neighbors(name)
     for done, giver in givers {
       invariant keeps_books_and_links(@libraries, old @libraries) and @has_lost_no_ground(old self)
-      invariant depth(@behind, name) >= layers - 1
+      invariant @progress.layers_up_to_date(name) >= layers - 1
       invariant every other: Name {
-        depth(@behind, other) <= max(depth(old @behind, other), layers - 1)
+        @progress.layers_up_to_date(other)
+          <= max((old @progress).layers_up_to_date(other), layers - 1)
       }
 
       invariant every other in givers[..done] {
-        is_settled(@behind, @libraries, other, name, layers)
+        @progress.is_settled(@libraries, other, name, layers)
       }
 
       @catch_up(giver, layers - 1)
@@ -261,13 +277,14 @@ fn Network.catch_up(edit self, name: Name, layers: Depth) {
     }
   }
 
-  if layers == max_hops { _ = @behind.swap_remove(name) } else { @behind[name] = layers }
+  @progress.record(name, layers)
 }
 
 // Has `giver` send one layer of its hints until that's acknowledged.
 fn Network.carry_hints(edit self, giver: Name, hearer: Name, hops: Hops) {
   claim keeps_books_and_links(@libraries, old @libraries) and @has_lost_no_ground(old self)
-  claim depth(@behind, giver) < hops - 1 or is_settled(@behind, @libraries, giver, hearer, hops)
+  claim @progress.layers_up_to_date(giver) < hops - 1
+    or @progress.is_settled(@libraries, giver, hearer, hops)
 
   while @libraries[giver].share_hints(hearer, hops) is some(envelope) {
     invariant keeps_books_and_links(@libraries, old @libraries) and @has_lost_no_ground(old self)

@@ -169,7 +169,7 @@ pub fn Library.share_hints(edit self, neighbor: Name, hops: Hops) -> Envelope? {
   claim if result is some(envelope) {
     @is_hints_to(neighbor, hops, envelope)
   } else {
-    @neighbors.by_name[neighbor].layer(hops).is_up_to_date()
+    @neighbors.by_name[neighbor].layer(hops).is_acknowledged()
   }
 
   // Whatever was removed before, the hints that are sent match every title that's still held.
@@ -191,7 +191,7 @@ pub fn Library.share_hints(edit self, neighbor: Name, hops: Hops) -> Envelope? {
   }
 
   layer = @neighbors.by_name[neighbor].layer(hops)
-  if layer.is_up_to_date() { return none }
+  if layer.is_acknowledged() { return none }
   Envelope { stops: [@name(), neighbor], message: :hints(hops, layer.told) }
 }
 

@@ -25,7 +25,7 @@ pub type Layer {
   pub readonly acknowledged: Int = 0,
 }
 
-pub fn Layer.is_up_to_date(self) -> Bool { @acknowledged == @told.version }
+pub fn Layer.is_acknowledged(self) -> Bool { @acknowledged == @told.version }
 
 pub spec fn Layer.is_revision_of(self, was: Layer) -> Bool {
   identical(@heard, was.heard)

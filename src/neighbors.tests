@@ -48,11 +48,11 @@ test "a neighbor is owed an edition until it acknowledges the latest" {
   both.revise(1, BitSet.of([2]))
   both.acknowledge("Brill", 1, 1)
   both.acknowledge("Brill", 2, 2)
-  expect not both.by_name["Brill"].layer(1).is_up_to_date()
+  expect not both.by_name["Brill"].layer(1).is_acknowledged()
 
   both.acknowledge("Brill", 1, 2)
   both.acknowledge("Brill", 1, 1)
   both.revise(1, BitSet.of([2]))
-  expect both.by_name["Brill"].layer(1).is_up_to_date()
-  expect not both.by_name["Cray"].layer(1).is_up_to_date()
+  expect both.by_name["Brill"].layer(1).is_acknowledged()
+  expect not both.by_name["Cray"].layer(1).is_acknowledged()
 }

@@ -21,7 +21,7 @@ pub type Network {
   pub readonly libraries: Map<Name, Library> = Map(),
   offline: Set<Name> = Set(),
   are_hints_paused: Bool = false,
-  behind: Behind = Map(),
+  progress: Progress = Progress {},
   in_flight: List<Envelope> = [],
   loss: LossPercent,
   rng: random.Rng,
@@ -48,8 +48,8 @@ pub type Network {
     side(@libraries, giver, hearer, hops) is none
       or @offline.has(giver)
       or @offline.has(hearer)
-      or depth(@behind, hearer) < hops
-      or is_settled(@behind, @libraries, giver, hearer, hops)
+      or @progress.layers_up_to_date(hearer) < hops
+      or @progress.is_settled(@libraries, giver, hearer, hops)
   }
   // The copies that a library has out are just those that reading rooms have from it.
   claim every lender: Name, title: Title {
@@ -86,43 +86,31 @@ pub fn Network.link(edit self, first: Name, second: Name) {
   require first != second
 
   if @libraries[first].neighbors.by_name.has(second) { return }
-  change_library(
-    edit @behind,
-    edit @libraries,
-    first,
-    (edit library) => library.add_neighbor(second),
-  )
-  change_library(
-    edit @behind,
-    edit @libraries,
-    second,
-    (edit library) => library.add_neighbor(first),
-  )
-  fall_behind(edit @behind, @libraries, first, 0)
-  fall_behind(edit @behind, @libraries, second, 0)
+  @progress.track_change(edit @libraries, first, (edit library) => library.add_neighbor(second))
+  @progress.track_change(edit @libraries, second, (edit library) => library.add_neighbor(first))
+  @progress.fall_behind(@libraries, first, 0)
+  @progress.fall_behind(@libraries, second, 0)
 }
 
 pub fn Network.add_title(edit self, name: Name, title: Title) {
-  change_library(edit @behind, edit @libraries, name, (edit library) => library.add_title(title))
+  @progress.track_change(edit @libraries, name, (edit library) => library.add_title(title))
 }
 
 // Returns the waiting rooms that the library then lends to.
 pub fn Network.set_copies(edit self, name: Name, title: Title, copies: Copies) -> List<Name> {
   claim @libraries[name].has_served(result, title, (old @libraries)[name].loans, returned: 0)
 
-  served = change_library(
-    edit @behind,
-    edit @libraries,
-    name,
-    (edit library) => library.set_copies(title, copies),
-  )
+  served = @progress.track_change(edit @libraries, name, (edit library) => {
+    library.set_copies(title, copies)
+  })
+
   deliver_copies(edit @libraries, name, title, served)
   served
 }
 
 // Returns the rooms whose waits are canceled, or none if the library doesn't hold the title.
 pub fn Network.remove_title(edit self, name: Name, title: Title) -> List<Name>? {
-  change_library(edit @behind, edit @libraries, name, (edit library) => library.remove_title(title))
+  @progress.track_change(edit @libraries, name, (edit library) => library.remove_title(title))
 }
 
 pub fn Network.is_online(self, name: Str) -> Bool { not @offline.has(name) }
@@ -137,8 +125,8 @@ pub fn Network.take_offline(edit self, name: Name) {
 pub fn Network.bring_online(edit self, name: Name) {
   if @is_online(name) { return }
   if not @has_missed_nothing(name) {
-    leave_neighbors_behind(edit @behind, @libraries, name, 0)
-    fall_behind(edit @behind, @libraries, name, 0)
+    @progress.leave_neighbors_behind(@libraries, name, 0)
+    @progress.fall_behind(@libraries, name, 0)
   }
 
   @offline.swap_remove(name)

@@ -21,26 +21,26 @@ pub fn Network.search(edit self, home: Name, title: Title, budget: Size) -> Sear
   claim if result.first_on_loan is some(name) { is_on_loan(name, title, @libraries) }
 
   // Old hints play no part in the search that counts.
-  claim old @are_hints_paused or has_looked_no_further(result, depth(@behind, home))
+  claim old @are_hints_paused or has_looked_no_further(result, @progress.layers_up_to_date(home))
 
   if @are_hints_paused { return @run_search(home, title, budget) }
 
   luck = copy @search_rng
-  var layers: Depth = 1
+  var layers: LayerCount = 1
   loop {
     invariant keeps_books_and_links(@libraries, old @libraries)
 
     @catch_up(home, layers)
     ended = @run_search(home, title, budget)
-    if has_looked_no_further(ended, depth(@behind, home)) { return ended }
+    if has_looked_no_further(ended, @progress.layers_up_to_date(home)) { return ended }
 
     @search_rng = luck
-    layers = depth(@behind, home) + 1
+    layers = @progress.layers_up_to_date(home) + 1
   }
 }
 
 // Whether a search would have gone the same way whatever was hinted beyond `hops` hops.
-fn has_looked_no_further(ended: Search, hops: Depth) -> Bool {
+fn has_looked_no_further(ended: Search, hops: LayerCount) -> Bool {
   hops == max_hops
     or (ended.status is :found(_, _) and ended.trail.all(visit => visit.hinted <= hops))
 }
