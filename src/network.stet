@@ -1,10 +1,11 @@
 // A simulated network of libraries: its state, what's always true of that, and the changes that a
 // script makes to it. Each of its other jobs is a part:
 // - post carries envelopes between neighbors.
+// - progress tracks which libraries' hints are behind.
 // - exchange decides which hints are posted, and when.
 // - requests runs searches.
 // - van moves books.
-part exchange, post, requests, van
+part exchange, post, progress, requests, van
 
 import random
 import ./bloom { Shape }
@@ -55,6 +56,10 @@ pub type Network {
   claim every lender: Name, title: Title {
     copies_out(@libraries, lender, title) == copies_borrowed(@libraries, lender, title)
   }
+
+spec fn are_linked(libraries: Map<Name, Library>, name: Name, other: Name) -> Bool {
+  libraries.get(name) is some(library) and library.neighbors.by_name.has(other)
+}
 
 // What one library knows of one layer of its link to another.
 spec fn side(libraries: Map<Name, Library>, name: Name, other: Name, hops: Hops) -> Layer? {
