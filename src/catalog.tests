@@ -1,6 +1,7 @@
-// With so few titles and bits, titles often share a bit.
+import ./testing/helpers { FewBits }
+
+// With so few titles, changes often meet.
 type Book = Int where 0 <= it <= 5
-type FewBits = Int where 1 <= it <= 12
 type Change = add(Book) | set_copies(Book, Copies) | remove(Book)
 
 fn title_of(book: Int) -> Title { Title("book {book}") }

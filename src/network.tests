@@ -1,3 +1,5 @@
+import ./testing/helpers { FewBits, books, pick, villages }
+
 const roomy = Shape { bits: 1024, hashes: 3 }
 
 // Each link is two letters, which name its libraries.
@@ -78,14 +80,6 @@ type County {
   holdings: Set<(Text, Text)> = Set(),
   closed: Set<Text> = Set(),
 }
-
-const villages: List<Text> = ["A", "B", "C", "D", "E", "F", "G", "H", "I"]
-const books: List<Text> = ["Emma", "Kim", "Ulysses", "Walden", "Dracula", "Ivanhoe"]
-
-// Filters this small give false leads all the time.
-type FewBits = Int where 1 <= it <= 40
-
-fn pick(edit rng: random.Rng, names: [Text]) -> Text { names[rng.below(names.size)] }
 
 fn empty_network(bits: FewBits, loss: LossPercent, seed: Int) -> Network {
   var network = Network(Shape { bits, hashes: 2 }, loss, seed)

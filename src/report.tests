@@ -1,4 +1,5 @@
 import ./bloom { Shape }
+import ./testing/helpers { without_padding }
 import ./titles { Title }
 
 test "a trail shows where the search backed out, and which visits were wasted" {
@@ -93,12 +94,8 @@ fn expect_shown_alike(mark: Str) {
   }
 
   // The dot keeps any spaces in the mark apart from the columns' padding.
-  expect without_padding(report_with("{mark}."))
-    == without_padding(report_with("@.").replace("@", shown))
-}
-
-fn without_padding(report: Str) -> List<Text> {
-  report.lines().map(line => line.words().list().join(" "))
+  expect report_with("{mark}.").lines().map(without_padding)
+    == report_with("@.").replace("@", shown).lines().map(without_padding)
 }
 
 test "any name or title is shown in the same way all through a report" (mark: Text) {

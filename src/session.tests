@@ -4,6 +4,7 @@
 import random
 import unicode
 import ./bloom { Shape }
+import ./testing/helpers { FewBits, books, pick, villages, without_padding }
 
 // The bits at one, two and three hops.
 type Layers = [Set<Int>; 3]
@@ -303,20 +304,18 @@ fn Model.report(self) -> List<Text> {
   ]
 }
 
-const villages: List<Text> = ["A", "B", "C", "D", "E", "F", "Great G", "H"]
-const books: List<Text> = ["Emma", "EMMA", "Kim", "Walden", "2001: A Space Odyssey", "Ivanhoe"]
+// A script has few enough libraries and books that its lines often meet. One book has two cases.
+const max_libraries = 8
+const typed_titles: List<Text> = ["EMMA"] + books[..5]
 
-// Filters this small give false leads all the time.
-data SmallShape { bits: Int, hashes: Int } where 1 <= bits <= 40 and 1 <= hashes <= 3
-
-fn pick<T: Copy>(edit rng: random.Rng, choices: [T]) -> T { choices[rng.below(choices.size)] }
+data SmallShape { bits: FewBits, hashes: Int } where 1 <= hashes <= 3
 
 // Draws a script with no mistakes. Any line that may be repeated often is.
 fn draw_script(seed: Int) -> List<Statement> {
   var rng = random.new(seed), statements = List<Statement>()
   var names: List<Text> = [], held = Set<(Text, Text)>(), closed = Set<Text>()
   for _ in 0..120 {
-    if names.size < 2 or (names.size < villages.size and rng.below(4) == 0) {
+    if names.size < 2 or (names.size < max_libraries and rng.below(4) == 0) {
       statements.push(:library(villages[names.size]))
       names.push(villages[names.size])
       continue
@@ -324,7 +323,7 @@ fn draw_script(seed: Int) -> List<Statement> {
 
     name = pick(edit rng, names)
     other = pick(edit rng, names)
-    title = pick(edit rng, books)
+    title = pick(edit rng, typed_titles)
     match rng.below(24) {
       0..=2 => if name != other { statements.push(:link(name, other)) }
       3..=5 => {
@@ -407,9 +406,6 @@ fn line_of(statement: Statement) -> Text {
     :resume_hints => "resume hints"
   }
 }
-
-// The model doesn't line up its columns.
-fn without_padding(line: Str) -> Text { line.words().list().join(" ") }
 
 fn expect_report_of_model(small: SmallShape, seed: Int, statements: [Statement]) {
   shape = Shape { bits: small.bits, hashes: small.hashes }

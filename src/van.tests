@@ -1,3 +1,5 @@
+import ./testing/helpers { pick }
+
 // What a reader of the report would know of Emma: who owns it, who has it from whom, and who waits.
 data Loan { lender: Text, room: Text }
 type Ledger { owned: Map<Text, Int> = Map(), loans: List<Loan> = [], waits: List<Loan> = [] }
@@ -128,7 +130,7 @@ test "many readers borrow, pass and return at once, with late, repeated and lost
       }
       1..=2 => ledger.change(edit network, name, edit rng)
       3..=4 => if not under_way.is_empty() {
-        (home, id) = under_way.keys()[rng.below(under_way.size)]
+        (home, id) = pick(edit rng, under_way.keys())
         if network.libraries[home].collect(id) is some(ended) {
           under_way.swap_remove((home, id))
           ledger.note_booking(home, network.send_for_copy(ended))
