@@ -20,9 +20,17 @@ pub fn LayerSet.full() -> LayerSet { LayerSet { flags: [true; max_hops] } }
 
 pub fn LayerSet.has(self, hops: Hops) -> Bool { @flags[hops - 1] }
 
-pub fn LayerSet.add(edit self, hops: Hops) { @flags[hops - 1] = true }
+pub fn LayerSet.add(edit self, hops: Hops) {
+  claim every other: Hops { @has(other) == (other == hops or (old self).has(other)) }
 
-pub fn LayerSet.remove(edit self, hops: Hops) { @flags[hops - 1] = false }
+  @flags[hops - 1] = true
+}
+
+pub fn LayerSet.remove(edit self, hops: Hops) {
+  claim every other: Hops { @has(other) == (other != hops and (old self).has(other)) }
+
+  @flags[hops - 1] = false
+}
 
 // Whether a filter has just the bits of `heard`, leaving out `heard[from..to]`.
 spec fn merges_all_but(merged: BitSet, heard: [Filter], from: Int, to: Int) -> Bool {

@@ -99,6 +99,15 @@ pub fn Library.needs_revision(self, hops: Hops) -> Bool { @unrevised.has(hops) }
 pub spec fn Library.search(self, id: SearchId) -> Search? { @errands.get(id)?.search }
 
 pub fn Library.add_neighbor(edit self, name: Str) {
+  // A new link starts with no hints, and the other links are left alone.
+  claim every other: Name, hops: Hops {
+    if other == name and not (old @neighbors).by_name.has(name) {
+      @side(other, hops) is some(layer) and layer.is_new()
+    } else {
+      identical(@side(other, hops), (old self).side(other, hops))
+    }
+  }
+
   if @neighbors.by_name.has(name) { return }
   @neighbors.add(name)
   @unrevised = LayerSet.full()

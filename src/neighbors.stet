@@ -27,6 +27,9 @@ pub type Layer {
 
 pub fn Layer.is_acknowledged(self) -> Bool { @acknowledged == @told.version }
 
+// Whether nothing has been told or heard yet.
+pub spec fn Layer.is_new(self) -> Bool { identical(self, Layer {}) }
+
 pub spec fn Layer.is_revision_of(self, was: Layer) -> Bool {
   identical(@heard, was.heard)
     and @acknowledged == was.acknowledged

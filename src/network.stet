@@ -93,6 +93,14 @@ pub fn Network.link(edit self, first: Name, second: Name) {
   if @libraries[first].neighbors.by_name.has(second) { return }
   @progress.track_change(edit @libraries, first, (edit library) => library.add_neighbor(second))
   @progress.track_change(edit @libraries, second, (edit library) => library.add_neighbor(first))
+  prove every name: Name, other: Name, hops: Hops {
+    if (name == first and other == second) or (name == second and other == first) {
+      side(@libraries, name, other, hops) is some(layer) and layer.is_new()
+    } else {
+      identical(side(@libraries, name, other, hops), side(old @libraries, name, other, hops))
+    }
+  }
+
   @progress.fall_behind(@libraries, first, 0)
   @progress.fall_behind(@libraries, second, 0)
 }
