@@ -1,24 +1,83 @@
 # Which Reading Room Has It
 
-Simulates village libraries that find books for each other without sharing their catalogs. Each
-gives its neighbors three Bloom filters, for the titles that may be one, two and three hops away. A
-search follows the nearest hint, and backs out when it's false or a library doesn't answer. The
-books that are found can be borrowed, and readers wait in line for those that are out.
+This program simulates village libraries that find and lend books for each other without sharing
+their catalogs. Each library gives its neighbors small hints about which books may be nearby, and a
+search follows those hints. You write a script of libraries, books and requests. The program reports
+where each search went, what it found, and how many of its visits were wasted.
+
+## A first run
+This script is in examples/villages.txt:
+
+    # Ashford --- Brill --- Cray
+    library Ashford
+    library Brill
+    library Cray
+    link Ashford, Brill
+    link Brill, Cray
+    add Cray: Emma
+
+    find Ashford: Emma
+    borrow Brill: Emma
+    borrow Ashford: Emma
+    return Brill: Emma
+
+Build the program and run the script, from the top of the project:
 
     stet build
-    tmp/main --bits 64 examples/valley.txt
+    tmp/main examples/villages.txt
 
-That prints [examples/valley.out](examples/valley.out), which has trails like this one:
+It prints this report:
 
     Ashford asks for "Emma"
-      1  Ashford > Brill               hinted at 2 hops  no answer  wasted
-         back to Ashford
-      2  Ashford > Cray                hinted at 3 hops  not here
-      3  Ashford > Cray > Dent         hinted at 3 hops  not here
-      4  Ashford > Cray > Dent > Eype  hinted at 3 hops  has it
-      Found at Eype, 3 hops away. 4 visits, 1 wasted (1 unanswered).
+      1  Ashford > Brill         hinted at 2 hops  not here
+      2  Ashford > Brill > Cray  hinted at 2 hops  has it
+      Found at Cray, 2 hops away. 2 visits, 0 wasted.
 
-Try `--bits 4` for false leads, or `--loss 30` for a bad line.
+    Brill asks to borrow "Emma"
+      1  Brill > Cray  hinted at 1 hop  has it
+      Borrowed from Cray, 1 hop away. 1 visit, 0 wasted.
+
+    Ashford asks to borrow "Emma"
+      1  Ashford > Brill         hinted at 2 hops  not here  wasted
+      2  Ashford > Brill > Cray  hinted at 2 hops  on loan   wasted
+      Out of leads. 2 visits, 2 wasted.
+      Waiting at Cray, number 1 in line.
+
+    Brill returns "Emma" to Cray.
+    Cray lends "Emma" to Ashford, which was waiting.
+
+    3 requests: 2 found, 0 gave up, 1 out of leads.
+    5 visits, 2 wasted.
+    Loans: 2 made, 1 returned, 0 waiting.
+    Hints of 8,192 bits are 0.0% full at one hop, 0.0% at two and 0.0% at three.
+
+For a longer example, in which searches back out of an offline library and an old hint, run
+`tmp/main --bits 64 examples/valley.txt`. It prints [examples/valley.out](examples/valley.out). Try
+it with `--bits 4` to see more false leads, or with `--loss 30` to lose messages.
+
+## How a search works
+- A **reading room** is the library where a reader asks for a book.
+- Two libraries that are linked are **neighbors**, and a **hop** is one step along a link. Cray is
+  two hops from Ashford. Hints and searches reach three hops, and no further.
+- A **Bloom filter** is a row of bits that stands for a set of titles. Each title turns on a few
+  bits. If one of a title's bits is off, the title isn't in the set. If all are on, it may be, or
+  other titles may have turned them on.
+- A library's **hints** to a neighbor are three Bloom filters, called layers. They stand for the
+  titles that are one, two and three hops from that neighbor, in this library's direction.
+- A **lead** is a neighbor whose hints match the title. It's false if the book isn't really there.
+- A **visit** is a library that the search asks, whether or not it answers. The reading room's own
+  catalog costs no visit. The **budget** is the most visits that one search may make.
+- A visit is **wasted** unless it's on the way to the copy that's found.
+
+A search tries the nearest lead first, counting the hops from the reading room so far plus those
+that the hint promises. The library that it asks checks its real catalog, and either has a free copy
+or gives its own leads. The search backs out of a false lead, or a library that doesn't answer. The
+report lists its visits, as a **trail**, and then says how it ended:
+- **Found** means that a library checked its catalog and has a free copy. The search stops there.
+- **Gave up** means that the budget is spent and a lead is left, so a larger budget might help.
+- **Out of leads** means that no hint is left to follow within three hops.
+
+The report's last line says how full the filters are. Fuller ones give more false leads.
 
 ## Scripts
 A script comes from a file or standard input, and runs from top to bottom. Hints spread after each
@@ -39,6 +98,9 @@ carriage return and then a line feed, and a script may mix them.
 | `offline NAME`, `online NAME` | Cuts a library off, or brings it back. Its neighbors keep its old hints. |
 | `pause hints`, `resume hints` | Stops hints from spreading, so that they go out of date. |
 
+Repeating a `link`, `offline`, `online`, `pause hints` or `resume hints` changes nothing.
+
+### Names and titles
 A name is the same however its accents were typed, and the report spells it as it was declared. Its
 case and the spaces inside it count.
 
@@ -51,31 +113,9 @@ Titles are compared, and hinted, in a plain spelling. The report spells each as 
 All other differences count, so "Howards End" isn't "Howard's End", and "Emma # new" isn't "Emma".
 Case follows Unicode's default rules, by which "IŞIK" isn't "Işık", and "Maße" is "Masse".
 
-| Option | Default | What it sets |
-|-|-|-|
-| `--budget` | 10 | The visits that a search may make, until a `budget` line |
-| `--bits` | 8192 | The size of each filter, up to 1,048,576 |
-| `--hashes` | 3 | How many bits stand for a title, up to 32 |
-| `--loss` | 0 | The percentage of messages that are lost on each hop, up to 99 |
-| `--seed` | 1 | Which messages are lost |
-
-A search ends in one of three ways:
-- **Found:** the holder checked its catalog, and has a free copy. Visits that weren't on the way to
-  it are wasted.
-- **Gave up:** the budget is spent and a lead is left, so a larger one might help.
-- **Out of leads:** no hint is left to follow within three hops. A copy may still be further off,
-  behind a library that didn't answer, or too new for paused hints.
-
+### Loans, waiting lists and passes
 A library whose copies are all out answers `on loan`, and the search goes on through its leads. If
-no copy is free, `find` names the first such library, and `borrow` joins its list:
-
-    Cray asks to borrow "Emma"
-      1  Cray > Brill  hinted at 1 hop  on loan  wasted
-      Out of leads. 1 visit, 1 wasted.
-      Waiting at Brill, number 1 in line.
-
-    Ashford returns "Emma" to Brill.
-    Brill lends "Emma" to Cray, which was waiting.
+it finds no free copy, `find` names the first such library, and `borrow` joins its waiting list.
 
 Copies that `return` or `copies` frees are lent at once, longest wait first. `remove` takes away all
 copies and cancels the list, but ends no loan. Books go by van, so returns and lists work whatever
@@ -87,25 +127,41 @@ linked, since this goes by van too. The totals count one loan returned and one m
 
     Ashford passes "Emma" to Cray, on loan from Brill.
 
-Like any loan, it can't jump the lender's line, or be of a copy that `remove` or `copies` has taken
-away. If a pass can't be made, nothing changes, and one of these says why:
+Like any loan, it can't go ahead of a waiting reader, or be of a copy that `remove` or `copies` has
+taken away. If a pass can't be made, nothing changes, and one of these says why:
 
     Ashford has no loan of "Emma".
     Ashford can't pass "Emma" to Cray, because a reader is waiting for it at Brill.
     Ashford can't pass "Emma" to Cray, because Brill has more copies out than it owns.
 
-The last line says how full the filters are. Fuller ones give more false leads, and need more
-`--bits`. The exit code is 0 whether or not books are found, 1 for a mistake in the script, 2 for a
-bad option or unreadable input, and 3 if the report couldn't be written. If its reader stops early,
-as `head` does, it ends quietly with 141.
+## Options and exit codes
+| Option | Default | What it sets |
+|-|-|-|
+| `--budget` | 10 | The visits that a search may make, until a `budget` line |
+| `--bits` | 8192 | The size of each filter, up to 1,048,576 |
+| `--hashes` | 3 | How many bits stand for a title, up to 32 |
+| `--loss` | 0 | The percentage of messages that are lost on each hop, up to 99 |
+| `--seed` | 1 | Which messages are lost |
+
+Hints are sent until they arrive, so `--loss` affects searches but leaves no hint out of date.
+
+The exit code is 0 whether or not books are found, 1 for a mistake in the script, 2 for a bad option
+or unreadable input, and 3 if the report couldn't be written. If its reader stops early, as `head`
+does, the program ends quietly with 141.
+
+## Limits
+- The default `--bits` is too small for real catalogs. With 40 libraries of 3,000 titles each, it
+  wasted 8,949 of 10,648 visits, and 262,144 bits wasted 28 of 1,787.
+- "Out of leads" doesn't mean that there's no copy. It may also mean that the holder, or a library
+  on the way, didn't answer, or that an offline library held a new hint back. A copy may also be
+  more than three hops off, or too new for paused hints.
+- A reader waits at one library, even if a copy comes free elsewhere, and can't withdraw. A borrow
+  that gave up can still join a list, so asking again can end in two loans.
+- One waiting reader stops every pass of that title from that lender.
+- A copy that's added after `remove` counts as on loan until the old one comes back.
 
 ## What's proved
-The proofs cover each library's rules, the exchange of hints, and what comes of a search, a borrow,
-a return or a pass. The steps around those are only tested: reading a script and its options, making
-its changes to the network (such as `link`, `add`, `remove` and `offline`), exchanging hints before
-a pause, an `offline` or the totals, and writing the report. So are working out a title's bits, and
-which spellings are the same title or name. No proof says that a search or an exchange ends, or how
-long it takes.
+`stet prove` shows that these hold for every input.
 
 - **Finds.** A book is only found at a library that checked its catalog and really has a free copy,
   whatever messages are lost. A library answers from its catalog and loans as they are when it's
@@ -121,35 +177,43 @@ long it takes.
   still holds. They're made of just its own catalog and what its other neighbors told it. For a
   title, it gives a lead to each neighbor whose hints match, at the nearest distance that matches,
   and to no other.
-- **Exchanges.** When an exchange of hints is over, every online library has the current hints of
-  each online neighbor, however messages were lost or overtaken. So a title has a hint at every
-  library that's up to three hops away through online libraries.
+- **Exchanges.** Unless hints are paused, a whole exchange of them leaves every online library with
+  the current hints of each online neighbor, however messages were lost or overtaken. So a title has
+  a hint at every library that's up to three hops away through online libraries.
 - **Hints for a request.** A request doesn't wait for a whole exchange. Unless hints are paused,
   they're current along every way through online libraries, as far as its search looked: as many
-  hops as any visit was hinted at if it finds the book, and otherwise three. That its report is
-  then just what a whole exchange would have given is only tested.
+  hops as any visit was hinted at if it finds the book, and otherwise three.
 - **The nearest copy.** Suppose that a free copy is within three hops, and that the libraries on the
   way to it have current hints, don't change during the search, and answer whenever they're asked.
-  Then a search finds that copy or one that's no further off, unless its budget runs out first. That
-  the network carries those questions and answers is only tested.
+  Then a search finds that copy or one that's no further off, unless its budget runs out first.
 - **Loans.** A library only lends a free copy, and has just as many copies of a title out as reading
   rooms have from it. No hint, question or answer changes a loan or a list, however it's lost, late
   or repeated. A borrow takes one copy where its search found one, or else joins the list of the
   first library that it heard was on loan, if any. It takes no other copy and joins no other list.
-  That a borrow makes the search that `find` would, with the same budget, is only tested. A return
-  takes a copy back to the lender of the room's oldest loan.
+  A return takes a copy back to the lender of the room's oldest loan.
 - **Waiting lists.** Nobody waits at a library that has a free copy, or doesn't hold the title. A
-  newcomer joins the back of the line, and only gets a copy if nobody is waiting. Freed copies go to
-  the front of the line, and removing a title cancels its whole list in order.
+  newcomer joins the back of the list, and only gets a copy if nobody is waiting. Freed copies go to
+  the front of the list, and removing a title cancels its whole list in order.
 - **Passes.** A pass makes one room's oldest loan the other's newest, from the same lender. It
   changes no other loan, and no catalog, hint, list or count of copies out. It's made just when the
   room has a loan, nobody waits for the title at its lender, and the copy would be free if it went
   back. Otherwise nothing changes, and the reason that's given is true.
 
-Only a pass is proved to change the right rooms' loans. When a copy is borrowed, returned or lent to
-a waiting reader, the lender's side is proved, and which room gains or loses it is only tested.
-
 ## What's only tested
+No proof covers these jobs:
+- Reading a script and its options, and writing the report, are only tested. So are working out a
+  title's bits, and deciding which spellings are the same title or name.
+- It's only tested that a line makes the right change to the network, as with `link`, `add`,
+  `remove`, `offline` and `pause hints`, and that hints are exchanged before a pause, an `offline`
+  or the totals.
+- It's only tested that a request's report is just what a whole exchange would have given, and that
+  the network carries the questions and answers that the proof about the nearest copy supposes.
+- It's only tested that a borrow makes the search that `find` would, with the same budget.
+- When a copy is borrowed, returned or lent to a waiting reader, the lender's side is proved, but
+  which room gains or loses the copy is only tested.
+- No proof says that a search or an exchange ends, or how long it takes.
+
+`stet test --scripts` runs the tests, which check the following:
 - A script's whole report, apart from how its columns line up, is compared on drawn scripts with a
   plain model in which hints spread after each line. That covers what each line does, ties, wasted
   visits, the printed trail, loans, passes, waits and the totals. The model loses no messages.
@@ -164,21 +228,30 @@ a waiting reader, the lender's side is proved, and which room gains or loses it 
 - With many readers at once, and late, repeated and lost messages, each library's copies out are the
   loans that the network said it made and that weren't returned. A borrow's search is the one that a
   find would make, and loans and passes don't change which messages are lost.
-- That the example's report is what it was before there were loans, as are its totals with loss.
-- That a question is sent three times, how titles are compared, and how often a filter matches
-  falsely.
-- That hints which haven't changed aren't sent again as new ones, that a line which changes no hint
-  has none worked out again, and that a request makes no work further off than it looks.
-- Reading scripts, each option with its default and limits, and the exit codes.
+- The examples print the reports that are shown, and the valley has fixed totals with lost messages.
+- A question is sent three times, titles are compared as described, and a filter matches falsely
+  about as often as theory says.
+- Hints that haven't changed aren't sent again as new ones, a line that changes no hint has none
+  worked out again, and a request makes no work further off than it looks.
+- Each kind of line, each option with its default and limits, and each exit code is as described.
 
 That a library only sends to its neighbors is checked on every message, and that nothing is still in
 flight is checked as each search begins.
 
 ## The code
-src/library.stet has the rules that each library follows, built on catalog, neighbors and search.
-src/reach.stet has the proofs that join those up, and src/lending.stet has the rules for loans.
-src/network.stet carries their messages and books, src/exchange.stet decides when hints are carried,
-and src/session.stet drives it all from a script.
+| In src/ | What's there |
+|-|-|
+| main, script, session, report | The command reads a script, runs each line and writes the report. |
+| network | The simulated network. Its parts are post, progress, exchange, requests and van. |
+| library | The rules that each library follows. Its parts are lending, and reach for proofs. |
+| catalog, neighbors, queues | What a library holds, what it has heard, and who waits or has borrowed. |
+| search, chart | One search, and how it chooses its next visit. |
+| bloom, hints, titles, names | Filters and their layers, and which spellings are the same. |
+| command/ | Tests of the whole command, with a file for each subject. |
+| testing/ | The plain model, the script generators and the helpers that tests share. |
+
+A module's own tests are beside it, and the scripts in test/ run the built program. Before you
+change how hints spread, read the top of src/exchange.stet, which defines the words for that.
 
 ## Time and memory
 A script reads as if hints spread after each line, but they're only carried when they're needed. So
