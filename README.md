@@ -161,7 +161,8 @@ does, the program ends quietly with 141.
 - A copy that's added after `remove` counts as on loan until the old one comes back.
 
 ## What's proved
-`stet prove` shows that these hold for every input.
+`stet prove` shows that these hold for every input. In an *exchange*, libraries send each other
+their new hints. Hints are *current* if they're just what their sender would give now.
 
 - **Finds.** A book is only found at a library that checked its catalog and really has a free copy,
   whatever messages are lost. A library answers from its catalog and loans as they are when it's
